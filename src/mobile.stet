@@ -1,0 +1,62 @@
+// A finished mobile, with every hole marked. A mark is a distance from its rod's left end.
+import ./measures { Length, Milligrams, Millimeters, Weight }
+
+// A piece's width is that of the circle that it sweeps as it turns on its string.
+pub data Piece { name: Text, weight: Weight, width: Length }
+
+// A rod's weight is spread evenly along it.
+pub data Rod { name: Text, weight: Weight, length: Length }
+
+// What the maker allows.
+pub data Limits {
+  end_margin: Millimeters = 10,
+  hole_spacing: Length = 10,
+  clearance: Length = 10,
+  max_counterweight: Milligrams = 5_000,
+}
+
+pub data Counterweight { mark: Millimeters, weight: Weight }
+
+// Something that hangs on a string.
+pub type Part = piece(Piece) | arm(Arm)
+pub data Hanger { hole: Millimeters, part: Part }
+
+// A rod that hangs by the hole at `pivot`, with its hangers from left to right.
+pub data Arm {
+  name: Text,
+  rod: Rod,
+  pivot: Millimeters,
+  hangers: List<Hanger>,
+  counterweight: Counterweight? = none,
+}
+
+// The pull on the part's string, in milligrams.
+pub fn Part.weight(self) -> Int {
+  match self {
+    :piece(piece) => piece.weight
+    :arm(arm) => {
+      var total = arm.rod.weight + (arm.counterweight?.weight else 0)
+      for hanger in arm.hangers { total += hanger.part.weight() }
+      total
+    }
+  }
+}
+
+// The width of the circle that's swept `level` levels below the part, or none if nothing hangs that
+// low. Level 0 is the piece or the rod itself.
+pub fn Part.sweep(self, level: Int) -> Int? {
+  match self {
+    :piece(piece) => if level == 0 { piece.width } else { none }
+    :arm(arm) if level == 0 => 2 * max(arm.pivot, arm.rod.length - arm.pivot)
+    :arm(arm) => {
+      var widest: Int? = none
+      for hanger in arm.hangers {
+        below = hanger.part.sweep(level - 1) else continue
+        width = 2 * (hanger.hole - arm.pivot).abs() + below
+        widest = max(widest else width, width)
+      }
+
+      widest
+    }
+  }
+}
