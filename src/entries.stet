@@ -1,0 +1,151 @@
+// Reads the lines of a plan file, each by itself. A line has the form `KIND NAME: VALUE, VALUE`.
+import unicode
+import ./measures { grams, max_milligrams, max_millimeters }
+import ./mobile { Limits, Piece, Rod }
+
+// `line` is none for a mistake in the plan as a whole.
+pub data Mistake { line: Int?, message: Text }
+
+pub data ArmEntry { name: Text, rod: Text?, parts: List<Text> }
+pub data Located<T> { line: Int, entry: T }
+
+pub data Entries {
+  pieces: List<Located<Piece>> = [],
+  rods: List<Located<Rod>> = [],
+  arms: List<Located<ArmEntry>> = [],
+  limits: Limits = Limits {},
+}
+
+type BadLine { message: Text }
+
+table Setting       | words: Str {
+  end_margin        | "end margin"
+  hole_spacing      | "hole spacing"
+  clearance         | "clearance"
+  max_counterweight | "max counterweight"
+}
+
+pub fn read(text: Str) -> Entries {
+  var entries = Entries {}, settings = Set<Setting>()
+  for index, raw in text.trim_prefix("\u{feff}").lines() {
+    content = tidy(raw.cut('#').0)
+    if content.is_empty() { continue }
+    entries.add(content, index + 1, edit settings) catch bad {
+      fail Mistake { line: index + 1, message: bad.message }
+    }
+  }
+
+  entries
+}
+
+// Leaves one plain space between words, and none at the ends.
+fn tidy(text: Str) -> Text {
+  var spaced = ""
+  for c in text.chars {
+    spaced.push_char(if c.is_space() { ' ' } else { c })
+  }
+
+  spaced.words().list().join(" ")
+}
+
+fn Entries.add(edit self, content: Str, line: Int, edit settings: Set<Setting>) {
+  if content.char_list().any(c => c.is_unsafe_to_print()) {
+    fail BadLine { message: "there's an invisible control character in this line" }
+  }
+
+  (head, some(values)) = content.cut(':')
+    else fail BadLine { message: "expected a colon, as in `piece wren: 12 g, 45 mm`" }
+
+  if Setting.all.first_where(it => it.words == head.trim().lower_ascii()) is some(setting) {
+    if not settings.add(setting) { fail BadLine { message: "{setting.words} is set twice" } }
+    return @set(setting, values.trim())
+  }
+
+  (kind, rest) = head.trim().cut(' ')
+  match kind.lower_ascii() {
+    "piece" => {
+      (weight, width) = read_weight_and_length(values)
+      @pieces.push(Located { line, entry: Piece { name: read_name(rest else ""), weight, width } })
+    }
+    "rod" => {
+      (weight, length) = read_weight_and_length(values)
+      @rods.push(Located { line, entry: Rod { name: read_name(rest else ""), weight, length } })
+    }
+    "arm" => @arms.push(Located { line, entry: read_arm(rest else "", values) })
+    else => {
+      known = Setting.all.map(it => it.words).join(", ")
+      fail BadLine { message: "a line has to begin with one of: piece, rod, arm, {known}" }
+    }
+  }
+}
+
+fn Entries.set(edit self, setting: Setting, value: Str) {
+  match setting {
+    :end_margin => @limits.end_margin = read_length(value, least: 0)
+    :hole_spacing => @limits.hole_spacing = read_length(value, least: 1)
+    :clearance => @limits.clearance = read_length(value, least: 1)
+    :max_counterweight => @limits.max_counterweight = read_weight(value, least: 0)
+  }
+}
+
+fn read_arm(heading: Str, parts: Str) -> ArmEntry {
+  (name, rod) = heading.cut_text(" on ")
+  ArmEntry {
+    name: read_name(name),
+    rod: if rod is some(named) { read_name(named) } else { none },
+    parts: parts.split(',').list().map(part => read_name(part)),
+  }
+}
+
+fn read_name(text: Str) -> Text {
+  if text.is_blank() { fail BadLine { message: "a name is missing" } }
+  if text.has(',') { fail BadLine { message: "a name can't have a comma in it" } }
+  text.trim()
+}
+
+// Names that differ only in case are the same name.
+pub fn name_key(name: Str) -> Text { unicode.name_key(name) }
+
+// The units say which is which, so the two can come in either order.
+fn read_weight_and_length(values: Str) -> (Int, Int) {
+  [first, second] = values.split(',').list().map(value => value.trim())
+    else fail BadLine { message: "expected a weight and a length, as in `12.5 g, 45 mm`" }
+
+  (weight, length) = if first.lower_ascii().ends_with("mm") {
+    (second, first)
+  } else {
+    (first, second)
+  }
+
+  (read_weight(weight, least: hundredth_of_a_gram), read_length(length, least: 1))
+}
+
+fn read_length(text: Str, least: Int) -> Int {
+  if number_before("mm", text)?.to_int() is some(length) and least <= length <= max_millimeters {
+    return length
+  }
+
+  fail BadLine {
+    message: "expected whole millimeters from {least} mm to {max_millimeters} mm, but found `{text}`",
+  }
+}
+
+type Grams = Decimal(2)
+const hundredth_of_a_gram = 10
+
+fn read_weight(text: Str, least: Int) -> Int {
+  if number_before("g", text) is some(number)
+      and Grams.read(number) is some(weight)
+      and weight.units.checked_mul(hundredth_of_a_gram) is some(milligrams)
+      and least <= milligrams <= max_milligrams {
+    return milligrams
+  }
+
+  range = "from {grams(least)} to {grams(max_milligrams)}"
+  fail BadLine { message: "expected grams {range}, to two decimals at most, but found `{text}`" }
+}
+
+fn number_before(unit: Str, text: Str) -> Text? {
+  lower = text.lower_ascii()
+  (try lower.strip_suffix(unit)).trim()
+}

@@ -1,0 +1,57 @@
+fn mistake_in(text: Str) -> Text {
+  _ = read(text) catch e { return "{e.line else 0}: {e.message}" }
+  "no mistake"
+}
+
+test "each kind of line is read" {
+  entries = read("""
+    piece fairy wren: 12.25 g, 45 mm  # blue
+    rod oak: 600 mm, 40 g
+
+    arm top on oak: fairy wren, lower
+    end margin: 0 mm
+    hole spacing: 7 mm
+    clearance: 8 mm
+    max counterweight: 2.5 g
+    """)
+  wren = Piece { name: "fairy wren", weight: 12_250, width: 45 }
+  top = ArmEntry { name: "top", rod: "oak", parts: ["fairy wren", "lower"] }
+  expect entries == Entries {
+    pieces: [Located { line: 1, entry: wren }],
+    rods: [Located { line: 2, entry: Rod { name: "oak", weight: 40_000, length: 600 } }],
+    arms: [Located { line: 4, entry: top }],
+    limits: Limits { end_margin: 0, hole_spacing: 7, clearance: 8, max_counterweight: 2_500 },
+  }
+}
+
+test "capitals, spacing and a Windows editor's marks make no difference" {
+  expect read("\u{feff}  Piece\tfairy \u{a0} wren :45MM,12G\r\nEnd  Margin: 5mm\r\n")
+    == read("piece fairy wren: 12 g, 45 mm\nend margin: 5 mm")
+}
+
+test "a weight is never rounded or guessed at" {
+  weight = each("12", "0 g", "-1 g", "1.234 g", "1 kg", "100000.01 g", "90000000000000000 g", "g")
+  expect mistake_in("piece a: {weight}, 5 mm")
+    == "1: expected grams from 0.01 g to 100000 g, to two decimals at most, but found `{weight}`"
+}
+
+test "a length is never rounded or guessed at" {
+  length = each("12", "0 mm", "-1 mm", "1.5 mm", "3 cm", "10001 mm", "5 g")
+  expect mistake_in("rod a: 5 g, {length}")
+    == "1: expected whole millimeters from 1 mm to 10000 mm, but found `{length}`"
+}
+
+test "a bad line is reported with its number" {
+  expect mistake_in("\n# hello\nwren 12 g")
+    == "3: expected a colon, as in `piece wren: 12 g, 45 mm`"
+  expect mistake_in("bird a: 1 g, 1 mm").starts_with("1: a line has to begin with one of: piece,")
+  expect mistake_in("piece a: 12,5 g, 4 mm")
+    == "1: expected a weight and a length, as in `12.5 g, 45 mm`"
+  expect mistake_in("piece: 1 g, 1 mm") == "1: a name is missing"
+  expect mistake_in("arm top: a,, b") == "1: a name is missing"
+  expect mistake_in("arm top:") == "1: a name is missing"
+  expect mistake_in("rod a, b: 1 g, 1 mm") == "1: a name can't have a comma in it"
+  expect mistake_in("clearance: 1 mm\nclearance: 2 mm") == "2: clearance is set twice"
+  expect mistake_in("clearance: 0 mm").starts_with("1: expected whole millimeters from 1 mm")
+  expect mistake_in("arm \u{1b}[2J: a") == "1: there's an invisible control character in this line"
+}
