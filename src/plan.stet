@@ -1,0 +1,154 @@
+// What the maker asks for: what hangs from what, and the rods to make it from.
+import ./entries { ArmEntry, Entries, Located, Mistake, name_key }
+import ./mobile { Limits, Piece, Rod }
+
+// The search and the checks recurse once for each part, so this keeps them inside the stack.
+const max_parts = 1_000
+
+// An arm is named by its position in the plan's `arms`.
+pub type PlannedPart = piece(Piece) | arm(Size)
+
+// `rod` is a position in the plan's `rods`, or none if any rod will do.
+pub data PlannedArm { name: Text, rod: Size?, parts: List<PlannedPart> }
+
+pub data Plan {
+  arms: List<PlannedArm>,  // Each arm comes after all that hangs from it, so the top one is last.
+  rods: List<Rod>,
+  spare_pieces: List<Piece>,
+  limits: Limits,
+}
+
+pub fn read(text: Str) -> Plan {
+  listed = entries.read(text)
+  var names = Names.new(listed)
+  arms = listed.arms.map(arm => names.resolve(arm))
+  top = find_top(listed, names)
+  if names.hung.size + 1 > max_parts {
+    fail Mistake { line: none, message: "a mobile can have {max_parts} pieces and arms at most" }
+  }
+
+  var ordered = List<PlannedArm>(), reached = Set<Size>()
+  _ = add_bottom_up(arms, top, edit ordered, edit reached)
+  for at, arm in listed.arms {
+    if not reached.has(at) { fail loop_mistake(arm) }
+  }
+
+  Plan {
+    arms: ordered,
+    rods: listed.rods.map(rod => rod.entry),
+    spare_pieces: listed.pieces.map(it => it.entry).filter(it => not names.is_hung(it.name)),
+    limits: listed.limits,
+  }
+}
+
+// What each name stands for, and the line that has used it so far.
+type Names {
+  parts: Map<Text, PlannedPart> = Map(),
+  rods: Map<Text, Size> = Map(),
+  hung: Map<Text, Int> = Map(),
+  reserved: Map<Size, Int> = Map(),
+}
+
+fn Names.new(listed: Entries) -> Names {
+  var names = Names {}
+  for piece in listed.pieces {
+    names.add_part(piece.line, piece.entry.name, :piece(piece.entry))
+  }
+
+  for at, arm in listed.arms { names.add_part(arm.line, arm.entry.name, :arm(at)) }
+  for at, rod in listed.rods {
+    key = name_key(rod.entry.name)
+    if names.rods.has(key) {
+      fail Mistake { line: rod.line, message: "another rod is named `{rod.entry.name}`" }
+    }
+
+    names.rods[key] = at
+  }
+
+  names
+}
+
+fn Names.add_part(edit self, line: Int, name: Str, take part: PlannedPart) {
+  key = name_key(name)
+  if @parts.has(key) {
+    fail Mistake { line, message: "another piece or arm is named `{name}`" }
+  }
+
+  @parts[key] = part
+}
+
+fn Names.is_hung(self, name: Str) -> Bool { @hung.has(name_key(name)) }
+
+fn Names.resolve(edit self, arm: Located<ArmEntry>) -> PlannedArm {
+  PlannedArm {
+    name: arm.entry.name,
+    rod: if arm.entry.rod is some(name) { @reserve(arm.line, name) } else { none },
+    parts: arm.entry.parts.map(name => @hang(arm.line, name)),
+  }
+}
+
+fn Names.reserve(edit self, line: Int, name: Str) -> Size {
+  rod = @rods.get(name_key(name)) else fail Mistake { line, message: "no rod is named `{name}`" }
+  if @reserved.get(rod) is some(earlier) {
+    fail Mistake { line, message: "rod `{name}` is already used on line {earlier}" }
+  }
+
+  @reserved[rod] = line
+  rod
+}
+
+fn Names.hang(edit self, line: Int, name: Str) -> PlannedPart {
+  key = name_key(name)
+  part = @parts.get(key) else fail Mistake { line, message: "no piece or arm is named `{name}`" }
+  if @hung.get(key) is some(earlier) {
+    fail Mistake { line, message: "`{name}` is already hung on line {earlier}" }
+  }
+
+  @hung[key] = line
+  part
+}
+
+// Returns the position of the one arm that hangs from nothing.
+fn find_top(listed: Entries, names: Names) -> Size {
+  first = listed.arms.first()
+    else fail Mistake { line: none, message: "the plan needs an arm, as in `arm top: wren, robin`" }
+
+  top = listed.arms.find_where(arm => not names.is_hung(arm.entry.name))
+    else fail loop_mistake(first)
+  if listed.arms[top + 1..].first_where(arm => not names.is_hung(arm.entry.name)) is some(other) {
+    both = "`{listed.arms[top].entry.name}` and `{other.entry.name}`"
+    fail Mistake {
+      line: other.line,
+      message: "{both} both hang from nothing, but only one can be the top",
+    }
+  }
+
+  top
+}
+
+fn loop_mistake(arm: Located<ArmEntry>) -> Mistake {
+  Mistake {
+    line: arm.line,
+    message: "the arms above `{arm.entry.name}` hang from each other in a loop",
+  }
+}
+
+// Adds an arm after those below it, and returns its new position. Nothing is hung twice, so no loop
+// can be reached from the top.
+fn add_bottom_up(
+  arms: [PlannedArm],
+  at: Size,
+  edit ordered: List<PlannedArm>,
+  edit reached: Set<Size>,
+) -> Size {
+  reached.add(at)
+  var arm = arms[at]
+  for edit part in arm.parts {
+    if part is :arm(lower) {
+      part = :arm(add_bottom_up(arms, lower, edit ordered, edit reached))
+    }
+  }
+
+  ordered.push(arm)
+  ordered.size - 1
+}

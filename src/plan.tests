@@ -1,0 +1,53 @@
+const stock = "piece a: 1 g, 1 mm\npiece b: 2 g, 2 mm\nrod r: 3 g, 3 mm\n"
+
+fn mistake_in(arms: Str) -> Text {
+  _ = read(stock + arms) catch e { return "{e.line else 0}: {e.message}" }
+  "no mistake"
+}
+
+test "arms are put in order from the bottom up" {
+  plan = read(stock + "arm middle on R: Low\narm top: middle\narm low: A")
+  expect plan.arms == [
+    PlannedArm {
+      name: "low",
+      rod: none,
+      parts: [:piece(Piece { name: "a", weight: 1000, width: 1 })],
+    },
+    PlannedArm { name: "middle", rod: 0, parts: [:arm(0)] },
+    PlannedArm { name: "top", rod: none, parts: [:arm(1)] },
+  ]
+  expect plan.spare_pieces.map(piece => piece.name) == ["b"]
+}
+
+test "each name stands for one thing, which is used once" {
+  expect mistake_in("arm top: a, c") == "4: no piece or arm is named `c`"
+  expect mistake_in("arm top on q: a") == "4: no rod is named `q`"
+  expect mistake_in("arm A: b") == "4: another piece or arm is named `A`"
+  expect mistake_in("rod R: 1 g, 1 mm") == "4: another rod is named `R`"
+  expect mistake_in("arm top: a, a") == "4: `a` is already hung on line 4"
+  expect mistake_in("arm x on r: a\narm y on r: x") == "5: rod `r` is already used on line 4"
+  expect mistake_in("arm r on r: a") == "no mistake"
+}
+
+test "everything hangs from one top arm" {
+  expect mistake_in("") == "0: the plan needs an arm, as in `arm top: wren, robin`"
+  expect mistake_in("arm x: a\narm y: b")
+    == "5: `x` and `y` both hang from nothing, but only one can be the top"
+  expect mistake_in("arm x: x") == "4: the arms above `x` hang from each other in a loop"
+  expect mistake_in("arm top: a\narm x: y\narm y: x, b")
+    == "5: the arms above `x` hang from each other in a loop"
+}
+
+test "a mobile can have 1,000 parts, and no more" {
+  var chain = "arm 1: a\n"
+  for n in 2..=999 { chain.add("arm {n}: {n - 1}\n") }
+  expect mistake_in(chain) == "no mistake"
+  expect mistake_in(chain + "arm top: 999") == "0: a mobile can have 1000 pieces and arms at most"
+}
+
+test "a damaged file is read or refused, with no panic" (position: u16, new_byte: u8?) {
+  var input = copy "{stock}clearance: 5 mm # c\narm x on r: a, y\narm y: b\n".bytes
+  index = Int(position) % input.size
+  if new_byte is some(byte) { input[index] = byte } else { input.truncate(index) }
+  _ = read(input.utf8_lossy()) catch e { expect not e.message.is_empty() }
+}
