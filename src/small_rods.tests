@@ -1,0 +1,72 @@
+// Rods that are small enough to try every drilling on, and a plain model that does so. The model is
+// written from the spec, and calls none of the program's code.
+import random
+import ./mobile { Limits, Rod }
+import ./row { Load }
+
+pub data SmallRod { rod: Rod, loads: List<Load>, limits: Limits }
+
+pub fn small_rod(seed: Int) -> SmallRod {
+  var rng = random.new(u64(seed))
+  unit = [100, 1_000][rng.below(2)]
+  SmallRod {
+    rod: Rod { name: "rod", weight: unit * (1 + rng.below(9)), length: 6 + rng.below(16) },
+    loads: List.filled_by(1 + rng.below(4), _ => Load {
+      weight: unit * (1 + rng.below(20)),
+      sweeps: List.filled_by(1 + rng.below(2), level => 1 + rng.below(3 + 9 * level)),
+    }),
+    limits: Limits {
+      end_margin: rng.below(3),
+      hole_spacing: 1 + rng.below(3),
+      clearance: 1 + rng.below(2),
+      max_counterweight: 500 * rng.below(4),
+    },
+  }
+}
+
+pub fn SmallRod.marks(self) -> List<Int> {
+  List
+    .filled_by(@rod.length + 1, mark => mark)
+    .filter(mark => min(mark, @rod.length - mark) >= @limits.end_margin)
+}
+
+// Whether the last of the holes leaves room for the loads before it.
+fn SmallRod.has_room(self, holes: [Int]) -> Bool {
+  last = holes.size - 1
+  for other in 0..last {
+    apart = holes[last] - holes[other]
+    if apart < @limits.hole_spacing { return false }
+    for level, sweep in @loads[last].sweeps {
+      other_sweep = @loads[other].sweeps.get(level) else continue
+      if F64(apart) - F64(sweep + other_sweep) / 2.0 < F64(@limits.clearance) { return false }
+    }
+  }
+
+  true
+}
+
+// Every pivot and set of holes that the maker allows, whether it balances or not.
+pub fn SmallRod.allowed(self) -> List<(Int, List<Int>)> {
+  marks = @marks()
+  var rows: List<List<Int>> = [[]]
+  for _ in @loads {
+    rows = rows.flat_map(holes => marks.map(mark => holes + [mark])).filter(it => @has_room(it))
+  }
+
+  rows.flat_map(
+    holes => marks
+      .filter(pivot => holes.all(hole => (hole - pivot).abs() >= @limits.hole_spacing))
+      .map(pivot => (pivot, holes))
+  )
+}
+
+// The moment about the pivot. A rod's weight here is even, so halving it is exact.
+pub fn SmallRod.tilt(self, pivot: Int, holes: [Int]) -> Int {
+  var moment = @rod.weight / 2 * @rod.length - @rod.weight * pivot
+  for at, load in @loads { moment += load.weight * (holes[at] - pivot) }
+  moment
+}
+
+pub fn SmallRod.exact(self) -> List<(Int, List<Int>)> {
+  @allowed().filter(((pivot, holes)) => @tilt(pivot, holes) == 0)
+}
