@@ -1,0 +1,27 @@
+// Turns a plan into a finished mobile. The search proposes one, and the checks decide.
+import ./checks
+import ./effort { Effort, OutOfEffort }
+import ./fitting { Stuck }
+import ./mobile { Arm }
+import ./plan { Plan }
+import ./workshop { Workshop }
+
+pub type NoDesign = too_few_rods(arms: Int, rods: Int) | stuck(Stuck) | gave_up
+
+const steps_to_fit = 1_000_000_000  // This is a few seconds' work.
+
+pub fn design(plan: Plan) -> Arm {
+  if plan.rods.size < plan.arms.size { fail NoDesign.too_few_rods(plan.arms.size, plan.rods.size) }
+
+  var shop = Workshop(plan, Effort { steps_left: steps_to_fit })
+  done = fitting.fit(edit shop) catch e {
+    match e {
+      Stuck(stuck) => fail NoDesign.stuck(stuck)
+      OutOfEffort(_) => fail NoDesign.gave_up
+    }
+  }
+
+  top = workshop.assemble(plan, plan.arms.size - 1, done)
+  if not checks.is_sound(:arm(top), plan.limits) { panic("the search broke one of the rules") }
+  top
+}

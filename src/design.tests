@@ -1,0 +1,38 @@
+import ./plan as plan_file
+
+fn designed(text: Str) -> Arm { design(plan_file.read(text)) }
+
+// Each arm's rod, from the bottom up.
+fn rods_in(arm: Arm) -> List<Text> {
+  lower = arm.hangers.flat_map(it => if it.part is :arm(below) { rods_in(below) } else { [] })
+  lower + [arm.rod.name]
+}
+
+const birds = """
+  piece a: 10 g, 40 mm
+  piece b: 10 g, 40 mm
+  piece c: 30 g, 40 mm
+
+  """
+
+test "each arm gets the shortest rod that suits it, and a rod is used once" {
+  rods = "rod long: 400 mm, 10 g\nrod stub: 60 mm, 2 g\nrod x: 200 mm, 10 g\nrod y: 200 mm, 10 g\n"
+  expect rods_in(designed(birds + rods + "arm top: low, c\narm low: a, b")) == ["x", "y"]
+}
+
+test "a rod that the plan names is kept for its arm" {
+  rods = "rod short: 200 mm, 10 g\nrod long: 300 mm, 10 g\n"
+  top = designed(birds + rods + "arm top on short: low, c\narm low: a, b")
+  expect rods_in(top) == ["long", "short"]
+}
+
+test "a plan that can't be made is refused" {
+  expect designed(birds + "arm top: a, b") fails NoDesign.too_few_rods(1, 0)
+  expect designed(birds + "rod stub: 69 mm, 2 g\narm top: a, b") fails NoDesign.stuck(Stuck {
+    arm: "top",
+    least_length: 70,
+    longest_rod: 69,
+  })
+
+  expect designed(birds + "rod stub: 70 mm, 2 g\narm top: a, b").pivot == 35
+}
