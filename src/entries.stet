@@ -6,6 +6,10 @@ import ./mobile { Limits, Piece, Rod }
 // `line` is none for a mistake in the plan as a whole.
 pub data Mistake { line: Int?, message: Text }
 
+pub fn Mistake.explain(self) -> Text {
+  if @line is some(number) { "line {number}: {@message}" } else { @message }
+}
+
 pub data ArmEntry { name: Text, rod: Text?, parts: List<Text> }
 pub data Located<T> { line: Int, entry: T }
 
