@@ -13,8 +13,7 @@ pub fn NoDesign.explain(self) -> Text {
     :too_few_rods(arms, rods) => "each arm needs a rod, but the plan has {arms.with_noun("arm", "arms")} and {rods.with_noun("rod", "rods")}"
     :stuck(stuck) if stuck.longest_rod < stuck.least_length => "found no rod for arm `{stuck.arm}`: its parts need at least {stuck.least_length} mm to turn, "
       + "and the longest rod left for it is {stuck.longest_rod} mm"
-    :stuck(stuck) =>
-      "found no way to balance arm `{stuck.arm}`: try a longer rod, or closer weights"
+    :stuck(stuck) => "found no way to balance arm `{stuck.arm}`: try a longer rod, closer weights or a higher max counterweight"
     :gave_up => "gave up after a long search: try fewer things on each rod"
   }
 }

@@ -2,23 +2,75 @@
 // that would be best.
 import ./effort { Effort, OutOfEffort }
 import ./lever { Drilling, Lever, Span, Window }
+import ./measures { Weight }
 import ./mobile { Rod }
 import ./row { Row }
 
 // A narrow window only improves an answer, so one that takes longer than this is passed over.
 const steps_for_a_window = 500_000
 
-// Returns none only if the rod can't be balanced.
+// A counterweight is a multiple of the first of these, in milligrams, that can be made to balance.
+// Coarse ones are easier to weigh out. But half of an odd length, times a weight that ends in an
+// odd digit, has one more decimal than the maker gave, and only a finer one can cancel that.
+const counterweight_steps = [500, 50, 5]
+
+// Uses a counterweight only if the rod can't balance without one, and returns none only if it can't
+// balance with one either.
 pub fn drill(row: Row, rod: Rod, edit effort: Effort) -> Drilling? {
   if rod.length < row.least_length() { return none }
-  lever = Lever(row, rod)
+  best(lever_for(row, rod, none, edit effort), edit effort)
+    else with_counterweight(row, rod, edit effort)
+}
+
+fn with_counterweight(row: Row, rod: Rod, edit effort: Effort) -> Drilling? {
+  least = try least_counterweight(row, rod, edit effort)
+  for step in counterweight_steps {
+    var weight = least.round_up(step)
+    while weight <= row.limits.max_counterweight {
+      found = best(lever_for(row, rod, weight, edit effort), edit effort)
+      if found is not none { return found }
+      weight += step
+    }
+  }
+
+  none
+}
+
+// Nothing lighter can tip the rod far enough. Bisection works because a heavier counterweight does
+// all that a lighter one does, from nearer the pivot.
+fn least_counterweight(row: Row, rod: Rod, edit effort: Effort) -> Int? {
+  var too_light = 0, enough: Int = row.limits.max_counterweight
+  if enough == 0 or not lever_for(row, rod, enough, edit effort).could_balance(edit effort) {
+    return none
+  }
+
+  while enough - too_light > 1 {
+    middle = (too_light + enough) / 2
+    if lever_for(row, rod, middle, edit effort).could_balance(edit effort) {
+      enough = middle
+    } else {
+      too_light = middle
+    }
+  }
+
+  enough
+}
+
+fn lever_for(row: Row, rod: Rod, counterweight: Weight?, edit effort: Effort) -> Lever {
+  from row
+
+  effort.spend(20 * (row.size() + 1).pow(2))
+  Lever(row, rod, counterweight)
+}
+
+fn best(lever: Lever, edit effort: Effort) -> Drilling? {
   whole_rod = lever.whole_rod()
 
   // Where nothing balances, one search usually shows that, and saves trying every window.
   if attempt(lever, whole_rod, edit effort) is :nothing { return none }
 
   var play = 0
-  while play < rod.length {
+  while play < lever.length {
     window = spread_window(whole_rod, play)
     if attempt(lever, window, edit effort) is :found(drilling) { return drilling }
     play += 1 + play / 4

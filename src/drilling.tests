@@ -1,4 +1,4 @@
-import ./mobile { Limits }
+import ./mobile { Counterweight, Limits }
 import ./row { Load }
 import ./small_rods { small_rod }
 
@@ -25,14 +25,41 @@ test "a long row of nearly equal pieces is solved" {
   expect drilled(900, 35_300, weights) is not none
 }
 
-test "a rod is drilled whenever trying every drilling finds one" {
+test "a piece that's too light to lift its partner is helped by a counterweight" {
+  // With the heavy piece 10 mm from the pivot, 500 x 10 = 20 x 170 + 10 x 80 + 5 x 160.
+  extra = Counterweight { mark: 180, weight: 5_000 }
+  expect drilled(200, 10_000, [500_000, 20_000])
+    == Drilling { pivot: 20, holes: [10, 190], counterweight: extra }
+  expect drilled(200, 10_000, [506_000, 20_000]) is none
+}
+
+test "a rod of odd length and odd weight gets a counterweight with one more decimal" {
+  expect drilled(301, 13_000, [20_000, 31_000])?.counterweight?.weight == 500
+  expect drilled(301, 12_300, [20_000, 31_000])?.counterweight?.weight == 50
+  expect drilled(301, 12_370, [20_000, 31_000])?.counterweight?.weight == 5
+}
+
+test "a counterweight is used only if no drilling is exact, and is the one that the model picks" {
+  var exact = 0, helped = 0, impossible = 0
   for seed in 0..2_000 {
     small = small_rod(seed)
     var effort = Effort { steps_left: 50_000_000 }
-    if drill(Row(small.loads, small.limits), small.rod, edit effort) is some(found) {
-      expect small.exact().has((found.pivot, found.holes))
+    found = drill(Row(small.loads, small.limits), small.rod, edit effort) else {
+      expect small.exact().is_empty() and small.best_counterweight() is none
+      impossible += 1
+      continue
+    }
+
+    if found.counterweight is some(extra) {
+      expect small.exact().is_empty() and small.best_counterweight() == extra.weight
+      expect small.allowed().has((found.pivot, found.holes)) and small.marks().has(extra.mark)
+      expect small.tilt(found.pivot, found.holes) + extra.weight * (extra.mark - found.pivot) == 0
+      helped += 1
     } else {
-      expect small.exact().is_empty()
+      expect small.exact().has((found.pivot, found.holes))
+      exact += 1
     }
   }
+
+  expect exact > 200 and helped > 200 and impossible > 200
 }

@@ -3,12 +3,14 @@
 // With the pivot at p, a rod of weight W and length L balances loads w at marks x when
 //   sum(w * x) = (sum(w) + W) * p - W * L / 2.
 // The search fixes p, and then one mark after another. It skips a mark only if the loads that are
-// left can't make up the rest of the sum, so it finds a solution whenever there is one.
+// left can't make up the rest of the sum, so it finds a solution whenever there is one. A
+// counterweight is one more load, after the row's, that needs no hole and no room.
 import ./effort { Effort }
-import ./mobile { Rod }
+import ./measures { Weight }
+import ./mobile { Counterweight, Rod }
 import ./row { Row }
 
-pub data Drilling { pivot: Int, holes: List<Int> }
+pub data Drilling { pivot: Int, holes: List<Int>, counterweight: Counterweight? = none }
 
 // The marks from `low` to `high`, including both.
 pub data Span { low: Int, high: Int }
@@ -34,17 +36,22 @@ type Turn { load: Int, weight: Int, divisor: Int }
 // The weights and moments here are doubled, since the middle of a rod may be on half a millimeter.
 pub type Lever {
   row: read Row,
-  length: Int,
+  pub readonly length: Int,
+  counterweight: Weight?,
   turns: List<Turn>,
   divisor: Int,
   total_weight: Int,
   rod_moment: Int,
 }
 
-pub fn Lever.new(row: Row, rod: Rod) -> Lever {
+pub fn Lever.new(row: Row, rod: Rod, counterweight: Weight? = none) -> Lever {
+  from row
+
+  var weights = row.weights.map(weight => 2 * weight)
+  if counterweight is some(extra) { weights.push(2 * extra) }
+
   // Loads whose weights have least in common with the others go first. The rest then share a large
   // divisor, which rules out most marks at once.
-  weights = row.weights.map(weight => 2 * weight)
   order = List
     .filled_by(weights.size, load => load)
     .sorted_by(load => weights.sum(other => other.gcd(weights[load])))
@@ -57,6 +64,7 @@ pub fn Lever.new(row: Row, rod: Rod) -> Lever {
   Lever {
     row,
     length: rod.length,
+    counterweight,
     turns: turns.reversed(),
     divisor,
     total_weight: weights.sum() + 2 * rod.weight,
@@ -64,12 +72,16 @@ pub fn Lever.new(row: Row, rod: Rod) -> Lever {
   }
 }
 
+fn Lever.inside_margins(self) -> Span {
+  Span { low: @row.limits.end_margin, high: @length - @row.limits.end_margin }
+}
+
 // Every mark that leaves room for the end margins and for the other loads.
 pub fn Lever.whole_rod(self) -> Window {
   margin = @row.limits.end_margin
   last = @row.size() - 1
   Window {
-    pivot: Span { low: margin, high: @length - margin },
+    pivot: @inside_margins(),
     holes: List.filled_by(@row.size(), load => Span {
       low: margin + @row.distance(0, load),
       high: @length - margin - @row.distance(load, last),
@@ -79,27 +91,61 @@ pub fn Lever.whole_rod(self) -> Window {
 
 // Returns none only if nothing in the window balances. The window has to be inside `whole_rod`.
 pub fn Lever.solve(self, window: Window, edit effort: Effort) -> Drilling? {
-  pivots = @possible_pivots(window)
+  start = @spans_in(window)
+  pivots = window.pivot.within(@possible_pivots(start))
   for n in 0..pivots.size() {
     effort.spend(@turns.size)
     pivot = pivots.nth_from_middle(n)
-    moment = @total_weight * pivot - @rod_moment
+    moment = @moment_for(pivot)
     if moment % @divisor != 0 { continue }
     for on_left in 0..=@row.size() {
-      spans = @split(window.holes, pivot, on_left) else continue
-      if @place(0, spans, moment, edit effort) is some(holes) { return Drilling { pivot, holes } }
+      spans = @split(start, pivot, on_left) else continue
+      if @place(0, spans, moment, edit effort) is some(marks) { return @drilling(pivot, marks) }
     }
   }
 
   none
 }
 
-fn Lever.possible_pivots(self, window: Window) -> Span {
-  moments = @moments(0, window.holes)
-  window.pivot.within(Span {
+// Whether the rod could balance if only its pivot had to be on a whole millimeter.
+pub fn Lever.could_balance(self, edit effort: Effort) -> Bool {
+  window = @whole_rod()
+  start = @spans_in(window)
+  pivots = window.pivot.within(@possible_pivots(start))
+  for pivot in pivots.low..=pivots.high {
+    for on_left in 0..=@row.size() {
+      effort.spend(4 * @turns.size)
+      moments = @moments(0, @split(start, pivot, on_left) else continue)
+      if moments.low <= @moment_for(pivot) <= moments.high { return true }
+    }
+  }
+
+  false
+}
+
+fn Lever.spans_in(self, window: Window) -> List<Span> {
+  var spans = copy window.holes
+  if @counterweight is not none { spans.push(@inside_margins()) }
+  spans
+}
+
+fn Lever.drilling(self, pivot: Int, marks: [Int]) -> Drilling {
+  Drilling {
+    pivot,
+    holes: marks[..@row.size()],
+    counterweight: @counterweight.map(weight => Counterweight { mark: marks[@row.size()], weight }),
+  }
+}
+
+// The right side of the lever equation.
+fn Lever.moment_for(self, pivot: Int) -> Int { @total_weight * pivot - @rod_moment }
+
+fn Lever.possible_pivots(self, spans: [Span]) -> Span {
+  moments = @moments(0, spans)
+  Span {
     low: (moments.low + @rod_moment).ceil_div(@total_weight),
     high: (moments.high + @rod_moment).floor_div(@total_weight),
-  })
+  }
 }
 
 // The least and the most that the loads from turn `first` on can add to the sum.
@@ -119,6 +165,18 @@ fn Lever.split(self, spans: [Span], pivot: Int, on_left: Int) -> List<Span>? {
   var narrowed = copy spans
   if on_left > 0 { @keep_left_of(edit narrowed, on_left - 1, before) }
   if on_left < @row.size() { @keep_right_of(edit narrowed, on_left, after) }
+  narrowed
+}
+
+// Narrows the spans so that a load is at `mark`, and the others leave it room.
+fn Lever.fixed(self, spans: [Span], load: Int, mark: Int) -> List<Span> {
+  var narrowed = copy spans
+  narrowed[load] = Span { low: mark, high: mark }
+  if load < @row.size() {
+    @keep_left_of(edit narrowed, load, mark)
+    @keep_right_of(edit narrowed, load, mark)
+  }
+
   narrowed
 }
 
@@ -149,9 +207,7 @@ fn Lever.place(self, next: Int, spans: [Span], moment: Int, edit effort: Effort)
     mark = marks.nth_from_middle(n)
     rest = moment - turn.weight * mark
     if turn.divisor > 0 and rest % turn.divisor != 0 { continue }
-    var narrowed = copy spans
-    @keep_left_of(edit narrowed, turn.load, mark)
-    @keep_right_of(edit narrowed, turn.load, mark)
+    narrowed = @fixed(spans, turn.load, mark)
     if @place(next + 1, narrowed, rest, edit effort) is some(holes) { return holes }
   }
 

@@ -54,6 +54,21 @@ test "a plan in a file or on standard input gets its drilling list" with scenari
   })
 }
 
+test "a counterweight is listed at its mark, and counted in the check" with scenarios {
+  input = "piece a: 500 g, 40 mm\npiece b: 20 g, 40 mm\nrod r: 200 mm, 10 g\narm top: a, b"
+  with_tool(() => {
+    expect run_command("", input: input).stdout.contains("""
+      1. Arm top, on level 0: use rod r (200 mm, 10 g)
+         10 mm  drill  for a (500 g)
+         20 mm  drill  BALANCE POINT, hangs from the ceiling
+        180 mm  stick  a 5 g counterweight (it needs no hole)
+        190 mm  drill  for b (20 g)
+        Check (g x mm): 500 x 10 = 20 x 170 + 10 x 80 + 5 x 160
+      """)
+    expect run_command("", input: input + "\nmax counterweight: 0 g").exit_code == 1
+  })
+}
+
 test "a plan that can't be made exits with 1, and says why" with scenarios {
   birds = "piece a: 1 g, 40 mm\npiece b: 900 g, 40 mm\narm top: a, b\n"
   with_tool(() => {
@@ -64,8 +79,11 @@ test "a plan that can't be made exits with 1, and says why" with scenarios {
       "found no rod for arm `top`: its parts need at least 70 mm to turn, "
         + "and the longest rod left for it is 60 mm",
     )
-    expect run_command("", input: birds + "rod r: 100 mm, 2 g")
-      == refusal(1, "found no way to balance arm `top`: try a longer rod, or closer weights")
+    expect run_command("", input: birds + "rod r: 100 mm, 2 g") == refusal(
+      1,
+      "found no way to balance arm `top`: "
+        + "try a longer rod, closer weights or a higher max counterweight",
+    )
   })
 }
 

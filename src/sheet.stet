@@ -70,6 +70,11 @@ fn marks(step: Step) -> List<Mark> {
     purpose: "BALANCE POINT, hangs from {support}",
   })
 
+  if arm.counterweight is some(extra) {
+    purpose = "a {grams(extra.weight)} counterweight (it needs no hole)"
+    all_marks.push(Mark { at: extra.mark, action: "stick", purpose })
+  }
+
   all_marks.sorted_by(mark => mark.at)
 }
 
@@ -89,6 +94,10 @@ fn working(arm: Arm) -> Text {
   })
 
   pulls.push(Pull { weight: arm.rod.weight, halves: arm.rod.length - 2 * arm.pivot })
+  if arm.counterweight is some(extra) {
+    pulls.push(Pull { weight: extra.weight, halves: 2 * (extra.mark - arm.pivot) })
+  }
+
   left = pulls.filter(pull => pull.halves < 0).map(pull => pull.term())
   right = pulls.filter(pull => pull.halves > 0).map(pull => pull.term())
   "Check (g x mm): {left.join(" + ")} = {right.join(" + ")}"

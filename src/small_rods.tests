@@ -70,3 +70,19 @@ pub fn SmallRod.tilt(self, pivot: Int, holes: [Int]) -> Int {
 pub fn SmallRod.exact(self) -> List<(Int, List<Int>)> {
   @allowed().filter(((pivot, holes)) => @tilt(pivot, holes) == 0)
 }
+
+// The lightest counterweight that works, in half grams if possible, or else in the next decimal.
+pub fn SmallRod.best_counterweight(self) -> Int? {
+  var working = List<Int>()
+  for (pivot, holes) in @allowed() {
+    tilt = @tilt(pivot, holes)
+    for mark in @marks() {
+      if mark != pivot and tilt % (pivot - mark) == 0 { working.push(tilt / (pivot - mark)) }
+    }
+  }
+
+  working.retain(weight => 0 < weight <= @limits.max_counterweight)
+  working.filter(weight => weight % 500 == 0).min()
+    else working.filter(weight => weight % 50 == 0).min()
+    else working.filter(weight => weight % 5 == 0).min()
+}

@@ -60,7 +60,8 @@ fn combined_load(loads: [Load], rod: Rod, found: Drilling) -> Load {
     for level, sweep in load.sweeps { sweeps[level + 1] = max(sweeps[level + 1], orbit + sweep) }
   }
 
-  Load { weight: rod.weight + loads.sum(load => load.weight), sweeps }
+  extra = found.counterweight?.weight else 0
+  Load { weight: rod.weight + extra + loads.sum(load => load.weight), sweeps }
 }
 
 // Builds one of the plan's arms, with all that hangs from it.
@@ -77,5 +78,11 @@ pub fn assemble(plan: Plan, arm: Size, done: [Drilled]) -> Arm {
     })
   }
 
-  Arm { name: plan.arms[arm].name, rod: plan.rods[done[arm].rod], pivot: found.pivot, hangers }
+  Arm {
+    name: plan.arms[arm].name,
+    rod: plan.rods[done[arm].rod],
+    pivot: found.pivot,
+    hangers,
+    counterweight: found.counterweight,
+  }
 }
