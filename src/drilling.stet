@@ -6,6 +6,12 @@ import ./measures { Weight }
 import ./mobile { Rod }
 import ./row { Row }
 
+// What a drilling aims for. It decides which drilling is chosen, but never whether there is one.
+pub type Style =
+  | tight    // the holes close together, so that the lower levels take little room
+  | centred  // the pivot in the middle, so that the rod itself takes little room
+  | spread   // the holes out at the ends, which looks best
+
 // A narrow window only improves an answer, so one that takes longer than this is passed over.
 const steps_for_a_window = 500_000
 
@@ -16,18 +22,18 @@ const counterweight_steps = [500, 50, 5]
 
 // Uses a counterweight only if the rod can't balance without one, and returns none only if it can't
 // balance with one either.
-pub fn drill(row: Row, rod: Rod, edit effort: Effort) -> Drilling? {
+pub fn drill(row: Row, rod: Rod, style: Style, edit effort: Effort) -> Drilling? {
   if rod.length < row.least_length() { return none }
-  best(lever_for(row, rod, none, edit effort), edit effort)
-    else with_counterweight(row, rod, edit effort)
+  best(lever_for(row, rod, none, edit effort), style, edit effort)
+    else with_counterweight(row, rod, style, edit effort)
 }
 
-fn with_counterweight(row: Row, rod: Rod, edit effort: Effort) -> Drilling? {
+fn with_counterweight(row: Row, rod: Rod, style: Style, edit effort: Effort) -> Drilling? {
   least = try least_counterweight(row, rod, edit effort)
   for step in counterweight_steps {
     var weight = least.round_up(step)
     while weight <= row.limits.max_counterweight {
-      found = best(lever_for(row, rod, weight, edit effort), edit effort)
+      found = best(lever_for(row, rod, weight, edit effort), style, edit effort)
       if found is not none { return found }
       weight += step
     }
@@ -63,7 +69,7 @@ fn lever_for(row: Row, rod: Rod, counterweight: Weight?, edit effort: Effort) ->
   Lever(row, rod, counterweight)
 }
 
-fn best(lever: Lever, edit effort: Effort) -> Drilling? {
+fn best(lever: Lever, style: Style, edit effort: Effort) -> Drilling? {
   whole_rod = lever.whole_rod()
 
   // Where nothing balances, one search usually shows that, and saves trying every window.
@@ -71,7 +77,7 @@ fn best(lever: Lever, edit effort: Effort) -> Drilling? {
 
   var play = 0
   while play < lever.length {
-    window = spread_window(whole_rod, play)
+    window = window_for(lever, style, play)
     if attempt(lever, window, edit effort) is :found(drilling) { return drilling }
     play += 1 + play / 4
   }
@@ -93,16 +99,34 @@ fn attempt(lever: Lever, window: Window, edit effort: Effort) -> Attempt {
   outcome
 }
 
-// The outer holes are within `play` of the end margins, and the spare length is shared out evenly
-// among the gaps.
-fn spread_window(whole_rod: Window, play: Int) -> Window {
-  gaps = max(whole_rod.holes.size - 1, 1)
-  var window = whole_rod
+// Each hole may be up to `play` from where the style wants it.
+fn window_for(lever: Lever, style: Style, play: Int) -> Window {
+  var window = lever.whole_rod()
+  spare = window.holes[0].high - window.holes[0].low
+  gaps = max(window.holes.size - 1, 1)
+  centring = centring_shift(lever, window).clamp(0, spare)
   for at, edit span in window.holes {
-    span = around(span.low + (span.high - span.low) * at / gaps, play, span)
+    shift = match style {
+      :tight => centring
+      :centred | :spread => spare * at / gaps
+    }
+
+    span = around(span.low + shift, play, span)
+  }
+
+  // A hole has to move several times as far as the pivot does to make up for it.
+  if style is :centred {
+    window.pivot = around(lever.length / 2, play / 8, window.pivot)
   }
 
   window
+}
+
+// How far the loads have to move, from being packed at the left end, to balance at the middle.
+fn centring_shift(lever: Lever, whole_rod: Window) -> Int {
+  var moment = 0
+  for at, weight in lever.row.weights { moment += weight * whole_rod.holes[at].low }
+  lever.length / 2 - moment / lever.row.weights.sum()
 }
 
 fn around(mark: Int, play: Int, bounds: Span) -> Span {

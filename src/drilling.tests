@@ -3,15 +3,23 @@ import ./row { Load }
 import ./small_rods { small_rod }
 
 // Drills a rod for pieces that are 40 mm wide. The weights are in milligrams.
-fn drilled(length: Int, rod_weight: Int, weights: [Int]) -> Drilling? {
+fn drilled(length: Int, rod_weight: Int, weights: [Int], style: Style = :spread) -> Drilling? {
   var effort = Effort { steps_left: 50_000_000 }
   row = Row(weights.map(weight => Load { weight, sweeps: [40] }), Limits {})
-  drill(row, Rod { name: "rod", weight: rod_weight, length }, edit effort)
+  drill(row, Rod { name: "rod", weight: rod_weight, length }, style, edit effort)
 }
 
 test "the holes go at the end margins, and evenly between them, if that balances" {
   expect drilled(200, 10_000, [25_000, 10_000]) == Drilling { pivot: 70, holes: [10, 190] }
   expect drilled(320, 10_000, [9_000; 4]) == Drilling { pivot: 160, holes: [10, 110, 210, 310] }
+}
+
+test "the other styles save room" {
+  expect drilled(400, 10_000, [30_000, 10_000]) == Drilling { pivot: 124, holes: [10, 390] }
+  expect drilled(400, 10_000, [10_000, 10_000], :tight)
+    == Drilling { pivot: 200, holes: [175, 225] }
+  centred = drilled(400, 10_000, [30_000, 10_000], :centred) else panic("it balances")
+  expect 180 <= centred.pivot <= 200 and centred.holes[1] > 300
 }
 
 test "a piece that hangs alone is balanced by the rod" {
@@ -40,11 +48,12 @@ test "a rod of odd length and odd weight gets a counterweight with one more deci
 }
 
 test "a counterweight is used only if no drilling is exact, and is the one that the model picks" {
+  style = each(Style.all)
   var exact = 0, helped = 0, impossible = 0
   for seed in 0..2_000 {
     small = small_rod(seed)
     var effort = Effort { steps_left: 50_000_000 }
-    found = drill(Row(small.loads, small.limits), small.rod, edit effort) else {
+    found = drill(Row(small.loads, small.limits), small.rod, style, edit effort) else {
       expect small.exact().is_empty() and small.best_counterweight() is none
       impossible += 1
       continue

@@ -35,7 +35,7 @@ type Turn { load: Int, weight: Int, divisor: Int }
 
 // The weights and moments here are doubled, since the middle of a rod may be on half a millimeter.
 pub type Lever {
-  row: read Row,
+  pub readonly row: read Row,
   pub readonly length: Int,
   counterweight: Weight?,
   turns: List<Turn>,

@@ -48,7 +48,7 @@ pub fn Workshop.prepare(edit self, arm: Size, done: [Drilled]) -> Job {
 pub data Job { loads: List<Load>, row: Row }
 
 pub fn Workshop.drill(edit self, job: Job, rod: Size) -> Drilled? {
-  found = try drilling.drill(job.row, @plan.rods[rod], edit @effort)
+  found = try drilling.drill(job.row, @plan.rods[rod], :spread, edit @effort)
   Drilled { rod, load: combined_load(job.loads, @plan.rods[rod], found), drilling: found }
 }
 
