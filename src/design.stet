@@ -4,6 +4,7 @@ import ./effort { Effort, OutOfEffort }
 import ./fitting { Stuck }
 import ./mobile { Arm }
 import ./plan { Plan }
+import ./refining
 import ./workshop { Workshop }
 
 pub type NoDesign = too_few_rods(arms: Int, rods: Int) | stuck(Stuck) | gave_up
@@ -18,18 +19,23 @@ pub fn NoDesign.explain(self) -> Text {
   }
 }
 
-const steps_to_fit = 1_000_000_000  // This is a few seconds' work.
+// Each of these is a few seconds' work.
+const steps_to_fit = 1_000_000_000
+const steps_to_refine = 1_000_000_000
 
 pub fn design(plan: Plan) -> Arm {
   if plan.rods.size < plan.arms.size { fail NoDesign.too_few_rods(plan.arms.size, plan.rods.size) }
 
   var shop = Workshop(plan, Effort { steps_left: steps_to_fit })
-  done = fitting.fit(edit shop) catch e {
+  var done = fitting.fit(edit shop) catch e {
     match e {
       Stuck(stuck) => fail NoDesign.stuck(stuck)
       OutOfEffort(_) => fail NoDesign.gave_up
     }
   }
+
+  shop.effort = Effort { steps_left: steps_to_refine }
+  refining.refine(edit shop, edit done)
 
   top = workshop.assemble(plan, plan.arms.size - 1, done)
   if not checks.is_sound(:arm(top), plan.limits) { panic("the search broke one of the rules") }

@@ -36,3 +36,24 @@ test "a plan that can't be made is refused" {
 
   expect designed(birds + "rod stub: 70 mm, 2 g\narm top: a, b").pivot == 35
 }
+
+// The holes of the first thing that hangs from an arm.
+fn lower_holes(top: Arm) -> List<Int> {
+  :arm(lower) = top.hangers[0].part else panic("an arm hangs first")
+  lower.hangers.map(hanger => hanger.hole)
+}
+
+test "a lower arm is spread out only if there's room for that above" {
+  arms = """
+    piece d: 10 g, 40 mm
+    piece e: 10 g, 40 mm
+    rod x: 100 mm, 10 g
+    rod y: 100 mm, 10 g
+    arm top on t: left, right
+    arm left: a, b
+    arm right: d, e
+
+    """
+  expect lower_holes(designed(birds + arms + "rod t: 150 mm, 10 g")) == [10, 90]
+  expect lower_holes(designed(birds + arms + "rod t: 130 mm, 10 g")) == [25, 75]
+}

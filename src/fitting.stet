@@ -1,4 +1,5 @@
-// Finds a rod and a drilling for every arm, from the bottom up.
+// Finds a rod and a drilling for every arm, from the bottom up. Each takes as little room as it
+// can, which gives the arms above it their best chance.
 import ./workshop { Drilled, Workshop }
 
 // An arm that none of the rods that were left for it would suit.
@@ -15,7 +16,7 @@ fn on_shortest_rod(edit shop: Workshop, arm: Size, done: [Drilled]) -> Drilled {
   job = shop.prepare(arm, done)
   rods = shop.rods_for(arm, done)
   for rod in rods {
-    if shop.drill(job, rod) is some(drilled) { return drilled }
+    if shop.drill(job, rod, :tight) is some(drilled) { return drilled }
   }
 
   fail Stuck {

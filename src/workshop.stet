@@ -1,5 +1,5 @@
 // Drills one arm of a plan at a time, given the arms below it.
-import ./drilling
+import ./drilling { Style }
 import ./effort { Effort }
 import ./lever { Drilling }
 import ./mobile { Arm, Hanger, Rod }
@@ -7,7 +7,7 @@ import ./plan { Plan }
 import ./row { Load, Row }
 
 // One of the plan's arms on one of its rods. `load` is what it amounts to for the rod above.
-pub data Drilled { rod: Size, drilling: Drilling, load: Load }
+pub data Drilled { rod: Size, style: Style, drilling: Drilling, load: Load }
 
 // Wherever a method takes `done`, that has the plan's first arms, including all below `arm`.
 pub type Workshop { pub plan: read Plan, pub effort: Effort, shortest_first: List<Size> }
@@ -47,9 +47,9 @@ pub fn Workshop.prepare(edit self, arm: Size, done: [Drilled]) -> Job {
 
 pub data Job { loads: List<Load>, row: Row }
 
-pub fn Workshop.drill(edit self, job: Job, rod: Size) -> Drilled? {
-  found = try drilling.drill(job.row, @plan.rods[rod], :spread, edit @effort)
-  Drilled { rod, load: combined_load(job.loads, @plan.rods[rod], found), drilling: found }
+pub fn Workshop.drill(edit self, job: Job, rod: Size, style: Style) -> Drilled? {
+  found = try drilling.drill(job.row, @plan.rods[rod], style, edit @effort)
+  Drilled { rod, style, load: combined_load(job.loads, @plan.rods[rod], found), drilling: found }
 }
 
 fn combined_load(loads: [Load], rod: Rod, found: Drilling) -> Load {
