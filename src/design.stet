@@ -1,21 +1,31 @@
 // Turns a plan into a finished mobile. The search proposes one, and the checks decide.
 import ./checks
 import ./effort { Effort, OutOfEffort }
-import ./fitting { Stuck }
+import ./fitting { NoFit, Stuck }
 import ./mobile { Arm }
 import ./plan { Plan }
 import ./refining
 import ./workshop { Workshop }
 
-pub type NoDesign = too_few_rods(arms: Int, rods: Int) | stuck(Stuck) | gave_up
+pub type NoDesign = too_few_rods(arms: Int, rods: Int) | no_fit(NoFit) | gave_up
 
 pub fn NoDesign.explain(self) -> Text {
   match self {
     :too_few_rods(arms, rods) => "each arm needs a rod, but the plan has {arms.with_noun("arm", "arms")} and {rods.with_noun("rod", "rods")}"
-    :stuck(stuck) if stuck.longest_rod < stuck.least_length => "found no rod for arm `{stuck.arm}`: its parts need at least {stuck.least_length} mm to turn, "
-      + "and the longest rod left for it is {stuck.longest_rod} mm"
-    :stuck(stuck) => "found no way to balance arm `{stuck.arm}`: try a longer rod, closer weights or a higher max counterweight"
+    :no_fit(NoFit { closest, tried_every_rod: true }) => explain_stuck(closest)
+    :no_fit(NoFit { closest, tried_every_rod: false }) =>
+      "{explain_stuck(closest)} (there were too many choices of rods to try them all)"
     :gave_up => "gave up after a long search: try fewer things on each rod"
+  }
+}
+
+fn explain_stuck(stuck: Stuck) -> Text {
+  if stuck.spare_length() < 0 {
+    "found no rod for arm `{stuck.arm}`: its parts need at least {stuck.least_length} mm to turn, "
+      + "and the longest rod left for it is {stuck.longest_rod} mm"
+  } else {
+    "found no way to balance arm `{stuck.arm}`: "
+      + "try a longer rod, closer weights or a higher max counterweight"
   }
 }
 
@@ -29,7 +39,7 @@ pub fn design(plan: Plan) -> Arm {
   var shop = Workshop(plan, Effort { steps_left: steps_to_fit })
   var done = fitting.fit(edit shop) catch e {
     match e {
-      Stuck(stuck) => fail NoDesign.stuck(stuck)
+      NoFit(no_fit) => fail NoDesign.no_fit(no_fit)
       OutOfEffort(_) => fail NoDesign.gave_up
     }
   }

@@ -28,10 +28,10 @@ test "a rod that the plan names is kept for its arm" {
 
 test "a plan that can't be made is refused" {
   expect designed(birds + "arm top: a, b") fails NoDesign.too_few_rods(1, 0)
-  expect designed(birds + "rod stub: 69 mm, 2 g\narm top: a, b") fails NoDesign.stuck(Stuck {
-    arm: "top",
-    least_length: 70,
-    longest_rod: 69,
+  closest = Stuck { arm: "top", least_length: 70, longest_rod: 69 }
+  expect designed(birds + "rod stub: 69 mm, 2 g\narm top: a, b") fails NoDesign.no_fit(NoFit {
+    closest,
+    tried_every_rod: true,
   })
 
   expect designed(birds + "rod stub: 70 mm, 2 g\narm top: a, b").pivot == 35
@@ -56,4 +56,20 @@ test "a lower arm is spread out only if there's room for that above" {
     """
   expect lower_holes(designed(birds + arms + "rod t: 150 mm, 10 g")) == [10, 90]
   expect lower_holes(designed(birds + arms + "rod t: 130 mm, 10 g")) == [25, 75]
+}
+
+test "a lower arm gives up a short rod that only the top can use" {
+  // On the light rod, the lower arm is too light to lift the emu.
+  top = designed("""
+    piece a: 10 g, 40 mm
+    piece b: 10 g, 40 mm
+    piece emu: 1000 g, 40 mm
+    rod light: 200 mm, 10 g
+    rod heavy: 210 mm, 40 g
+    max counterweight: 0 g
+    end margin: 5 mm
+    arm top: emu, low
+    arm low: a, b
+    """)
+  expect rods_in(top) == ["heavy", "light"]
 }

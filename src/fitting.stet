@@ -1,27 +1,95 @@
-// Finds a rod and a drilling for every arm, from the bottom up. Each takes as little room as it
-// can, which gives the arms above it their best chance.
-import ./workshop { Drilled, Workshop }
+// Finds a rod and a drilling for every arm, from the bottom up.
+//
+// An arm's first choice is the shortest rod that suits it, drilled tightly, since that usually
+// leaves the arms above their best chance. Any other choice is a detour. The search allows no
+// detours at first, then one, and so on, so that a bad early choice is put right as soon as a bad
+// late one.
+import ./drilling { Style }
+import ./effort { OutOfEffort }
+import ./row { Load }
+import ./workshop { Drilled, Job, Workshop }
 
 // An arm that none of the rods that were left for it would suit.
 pub data Stuck { arm: Text, least_length: Int, longest_rod: Int }
 
-// The plan has to have a rod for each arm.
-pub fn fit(edit shop: Workshop) -> List<Drilled> {
-  var done = List<Drilled>()
-  for arm in 0..shop.plan.arms.size { done.push(on_shortest_rod(edit shop, arm, done)) }
-  done
+pub data NoFit { closest: Stuck, tried_every_rod: Bool }
+
+type Search {
+  done: List<Drilled> = [],
+  has_skipped_a_detour: Bool = false,
+  closest: (Int, Stuck)? = none,  // The furthest arm that the search has been stuck on.
 }
 
-fn on_shortest_rod(edit shop: Workshop, arm: Size, done: [Drilled]) -> Drilled {
-  job = shop.prepare(arm, done)
-  rods = shop.rods_for(arm, done)
+// The plan has to have a rod for each arm. This fails with OutOfEffort only if it hasn't found any
+// arm to be stuck on.
+pub fn fit(edit shop: Workshop) -> List<Drilled> {
+  var search = Search {}, detours = 0
+  loop {
+    search.has_skipped_a_detour = false
+    fits = search.finish(edit shop, detours) catch OutOfEffort {} {
+      (_, closest) = search.closest else fail OutOfEffort {}
+      fail NoFit { closest, tried_every_rod: false }
+    }
+
+    if fits { return search.done }
+    if not search.has_skipped_a_detour {
+      (_, closest) = search.closest else panic("a search only turns back at an arm that's stuck")
+      fail NoFit { closest, tried_every_rod: true }
+    }
+
+    detours += 1
+  }
+}
+
+// Drills the arms that remain. If it can't, it leaves `done` as it was.
+fn Search.finish(edit self, edit shop: Workshop, detours: Int) -> Bool {
+  arm = @done.size
+  if arm == shop.plan.arms.size { return true }
+
+  job = shop.prepare(arm, @done)
+  rods = shop.rods_for(arm, @done)
+  var tried = List<Load>()
   for rod in rods {
-    if shop.drill(job, rod, :tight) is some(drilled) { return drilled }
+    first_on_rod = tried.size
+    for style in Style.all {
+      drilled = shop.drill(job, rod, style) else break
+      if tried[first_on_rod..].any(load => is_as_good(load, drilled.load)) { continue }
+      detours_left = if tried.is_empty() { detours } else { detours - 1 }
+      if detours_left < 0 {
+        @has_skipped_a_detour = true
+        return false
+      }
+
+      tried.push(drilled.load)
+      @done.push(drilled)
+      if @finish(edit shop, detours_left) { return true }
+      @done.truncate(arm)
+    }
   }
 
-  fail Stuck {
+  if tried.is_empty() { @note_stuck(shop, job, rods) }
+  false
+}
+
+// Both loads are drillings of one arm, so they have the same levels.
+fn is_as_good(load: Load, other: Load) -> Bool {
+  load.weight == other.weight and every level, sweep in load.sweeps { sweep <= other.sweeps[level] }
+}
+
+fn Search.note_stuck(edit self, shop: Workshop, job: Job, rods: [Size]) {
+  arm = @done.size
+  stuck = Stuck {
     arm: shop.plan.arms[arm].name,
     least_length: job.row.least_length(),
     longest_rod: shop.plan.rods[rods[rods.size - 1]].length,
   }
+
+  if @closest is some((furthest, earlier))
+      and (furthest, earlier.spare_length()) >= (arm, stuck.spare_length()) {
+    return
+  }
+
+  @closest = (arm, stuck)
 }
+
+pub fn Stuck.spare_length(self) -> Int { @longest_rod - @least_length }

@@ -10,7 +10,13 @@ import ./row { Load, Row }
 pub data Drilled { rod: Size, style: Style, drilling: Drilling, load: Load }
 
 // Wherever a method takes `done`, that has the plan's first arms, including all below `arm`.
-pub type Workshop { pub plan: read Plan, pub effort: Effort, shortest_first: List<Size> }
+pub type Workshop {
+  pub plan: read Plan,
+  pub effort: Effort,
+  shortest_first: List<Size>,
+  // A search that turns back meets the same row on the same rod many times.
+  known: Map<(Row, Size, Style), Drilling?> = Map(),
+}
 
 pub fn Workshop.new(plan: Plan, effort: Effort) -> Workshop {
   shortest_first = List<Size>
@@ -48,7 +54,16 @@ pub fn Workshop.prepare(edit self, arm: Size, done: [Drilled]) -> Job {
 pub data Job { loads: List<Load>, row: Row }
 
 pub fn Workshop.drill(edit self, job: Job, rod: Size, style: Style) -> Drilled? {
-  found = try drilling.drill(job.row, @plan.rods[rod], style, edit @effort)
+  @effort.spend(1)
+  if @plan.rods[rod].length < job.row.least_length() { return none }
+
+  @effort.spend(job.loads.sum(load => 50 + job.loads.size + load.sweeps.size))
+  key = (job.row, rod, style)
+  if not @known.has(key) {
+    @known[key] = drilling.drill(job.row, @plan.rods[rod], style, edit @effort)
+  }
+
+  found = try @known[key]
   Drilled { rod, style, load: combined_load(job.loads, @plan.rods[rod], found), drilling: found }
 }
 
