@@ -29,9 +29,7 @@ fn explain_stuck(stuck: Stuck) -> Text {
   }
 }
 
-// Each of these is a few seconds' work.
-const steps_to_fit = 1_000_000_000
-const steps_to_refine = 1_000_000_000
+const steps_to_fit = 1_000_000_000  // This is a few seconds' work.
 
 pub fn design(plan: Plan) -> Arm {
   if plan.rods.size < plan.arms.size { fail NoDesign.too_few_rods(plan.arms.size, plan.rods.size) }
@@ -44,7 +42,6 @@ pub fn design(plan: Plan) -> Arm {
     }
   }
 
-  shop.effort = Effort { steps_left: steps_to_refine }
   refining.refine(edit shop, edit done)
 
   top = workshop.assemble(plan, plan.arms.size - 1, done)

@@ -73,3 +73,25 @@ test "a lower arm gives up a short rod that only the top can use" {
     """)
   expect rods_in(top) == ["heavy", "light"]
 }
+
+test "a spare rod is used if it saves a counterweight, unless the plan names the rod" {
+  rods = "rod odd: 201 mm, 13 g\nrod even: 220 mm, 14 g\n"
+  free = designed(birds + rods + "arm top: a, b")
+  expect free.rod.name == "even" and free.counterweight is none
+  named = designed(birds + rods + "arm top on odd: a, b")
+  expect named.rod.name == "odd" and named.counterweight is not none
+}
+
+test "two arms swap rods if that saves a counterweight" {
+  // The odd rod's own moment ends in a half, which only the 30.5 g piece can cancel.
+  top = designed(
+    birds + """
+      piece d: 30.5 g, 40 mm
+      rod odd: 301 mm, 13 g
+      rod even: 320 mm, 14 g
+      arm top: low, d
+      arm low: a, b
+      """
+  )
+  expect rods_in(top) == ["even", "odd"] and top.counterweight is none
+}

@@ -1,11 +1,51 @@
 // Improves a mobile that already fits. Each change is kept only if every arm above it still fits.
 import ./drilling { Style }
-import ./effort { OutOfEffort }
+import ./effort { Effort, OutOfEffort }
 import ./workshop { Drilled, Workshop }
+
+const steps_for_each_pass = 500_000_000
 
 // The mobile is sound after every change, so running out of effort only ends the improvements.
 pub fn refine(edit shop: Workshop, edit done: List<Drilled>) {
+  shop.effort = Effort { steps_left: steps_for_each_pass }
+  shed_counterweights(edit shop, edit done) catch OutOfEffort {} {}
+
+  shop.effort = Effort { steps_left: steps_for_each_pass }
   spread_out(edit shop, edit done) catch OutOfEffort {} {}
+}
+
+// Another rod may balance exactly where this one doesn't, or have a weight that lets an arm above.
+fn shed_counterweights(edit shop: Workshop, edit done: List<Drilled>) {
+  loop {
+    before = counterweights(done)
+    for arm in 0..done.size {
+      if counterweights(done) == 0 { return }
+      if with_better_rod(edit shop, done, arm) is some(changed) { done = changed }
+    }
+
+    if counterweights(done) == before { return }
+  }
+}
+
+// Tries each rod that the plan doesn't reserve. If another arm has it, the two arms swap.
+fn with_better_rod(edit shop: Workshop, done: [Drilled], arm: Size) -> List<Drilled>? {
+  if shop.plan.arms[arm].rod is not none { return none }
+  var rods = shop.rods_for(arm, done)
+  for other in 0..arm {
+    if shop.plan.arms[other].rod is none { rods.push(done[other].rod) }
+  }
+
+  for rod in rods {
+    var changes: List<Change> = [Change { arm, rod, style: done[arm].style }]
+    if done.find_where(it => it.rod == rod) is some(other) {
+      changes.push(Change { arm: other, rod: done[arm].rod, style: done[other].style })
+    }
+
+    changed = redrill(edit shop, done, changes) else continue
+    if counterweights(changed) < counterweights(done) { return changed }
+  }
+
+  none
 }
 
 // Moves each arm's holes out toward its ends, unless that takes another counterweight.
