@@ -12,7 +12,9 @@ pub type PlannedPart = piece(Piece) | arm(Size)
 pub data PlannedArm { name: Text, rod: Size?, parts: List<PlannedPart> }
 
 pub data Plan {
-  arms: List<PlannedArm>,  // Each arm comes after all that hangs from it, so the top one is last.
+  // Arms with fewer parts below them come first, and so get first pick of the short rods. That also
+  // puts each arm after all that hangs from it, and the top one last.
+  arms: List<PlannedArm>,
   rods: List<Rod>,
   spare_pieces: List<Piece>,
   limits: Limits,
@@ -27,14 +29,12 @@ pub fn read(text: Str) -> Plan {
     fail Mistake { line: none, message: "a mobile can have {max_parts} pieces and arms at most" }
   }
 
-  var ordered = List<PlannedArm>(), reached = Set<Size>()
-  _ = add_bottom_up(arms, top, edit ordered, edit reached)
-  for at, arm in listed.arms {
-    if not reached.has(at) { fail loop_mistake(arm) }
-  }
+  var sizes = List.filled(arms.size, 0)
+  count_parts(arms, top, edit sizes)
+  if sizes.find(0) is some(unreached) { fail loop_mistake(listed.arms[unreached]) }
 
   Plan {
-    arms: ordered,
+    arms: smallest_first(arms, sizes),
     rods: listed.rods.map(rod => rod.entry),
     spare_pieces: listed.pieces.map(it => it.entry).filter(it => not names.is_hung(it.name)),
     limits: listed.limits,
@@ -133,22 +133,28 @@ fn loop_mistake(arm: Located<ArmEntry>) -> Mistake {
   }
 }
 
-// Adds an arm after those below it, and returns its new position. Nothing is hung twice, so no loop
+// Counts all the parts below an arm, and below each arm under it. Nothing is hung twice, so no loop
 // can be reached from the top.
-fn add_bottom_up(
-  arms: [PlannedArm],
-  at: Size,
-  edit ordered: List<PlannedArm>,
-  edit reached: Set<Size>,
-) -> Size {
-  reached.add(at)
-  var arm = arms[at]
-  for edit part in arm.parts {
-    if part is :arm(lower) {
-      part = :arm(add_bottom_up(arms, lower, edit ordered, edit reached))
+fn count_parts(arms: [PlannedArm], at: Size, edit sizes: [Int]) {
+  sizes[at] = arms[at].parts.size
+  for part in arms[at].parts {
+    :arm(lower) = part else continue
+    count_parts(arms, lower, edit sizes)
+    sizes[at] += sizes[lower]
+  }
+}
+
+fn smallest_first(arms: [PlannedArm], sizes: [Int]) -> List<PlannedArm> {
+  order = List<Size>.filled_by(arms.size, at => at).sorted_by(at => sizes[at])
+  var new_position = List<Size>.filled(arms.size, 0)
+  for position, at in order { new_position[at] = position }
+
+  var ordered = order.map(at => arms[at])
+  for edit arm in ordered {
+    for edit part in arm.parts {
+      if part is :arm(lower) { part = :arm(new_position[lower]) }
     }
   }
 
-  ordered.push(arm)
-  ordered.size - 1
+  ordered
 }

@@ -19,6 +19,12 @@ test "arms are put in order from the bottom up" {
   expect plan.spare_pieces.map(piece => piece.name) == ["b"]
 }
 
+test "a small arm comes before a large one on another branch" {
+  plan = read(stock + "arm top: left, right\narm left: low\narm low: a\narm right: b")
+  expect plan.arms.map(arm => arm.name) == ["low", "right", "left", "top"]
+  expect plan.arms[3].parts == [:arm(2), :arm(1)]
+}
+
 test "each name stands for one thing, which is used once" {
   expect mistake_in("arm top: a, c") == "4: no piece or arm is named `c`"
   expect mistake_in("arm top on q: a") == "4: no rod is named `q`"
