@@ -1,5 +1,6 @@
 // These tests run the real main on a simulated machine.
 import server/scenarios { CommandResult, run_command, start_command }
+import ./maker { Project }
 
 const two_arms = """
   piece wren: 25 g, 40 mm
@@ -104,4 +105,17 @@ test "a reader that goes away ends the tool with 141" with scenarios {
     process.close_output()
     expect process.wait_for_exit(1m) == 141
   })
+}
+
+test "a mobile that's built from the printed list keeps every rule" {
+  var made = 0, with_counterweight = 0
+  for seed in 0..1_000 {
+    project = Project(seed)
+    list = drilling_list(project.plan_file()) catch NoDesign.no_fit(_) { continue }
+    project.build_from(list)
+    made += 1
+    if list.contains("counterweight") { with_counterweight += 1 }
+  }
+
+  expect made > 600 and with_counterweight > 100
 }

@@ -1,0 +1,164 @@
+// A model of the maker, who writes a random plan, builds the mobile from the printed list, and sees
+// how it hangs. It's written from the spec, and calls none of the program's code.
+import random
+
+// Weights are in milligrams. A piece's `size` is its width, and a rod's is its length.
+data Wood { weight: Int, size: Int }
+
+pub type Project {
+  pieces: Map<Text, Wood> = Map(),
+  rods: Map<Text, Wood> = Map(),
+  arms: Map<Text, List<Text>> = Map(),
+  top_rod: Text? = none,
+  margin: Int,
+  spacing: Int,
+  clearance: Int,
+  max_counterweight: Int,
+}
+
+pub fn Project.new(seed: Int) -> Project {
+  var rng = random.new(u64(seed))
+  var project = Project {
+    margin: rng.below(20),
+    spacing: 1 + rng.below(30),
+    clearance: 1 + rng.below(20),
+    max_counterweight: 1_000 * rng.below(6),
+  }
+
+  unit = [10, 100, 1_000][rng.below(3)]
+  arm_count = 1 + rng.below(4)
+  for arm in 0..arm_count {
+    project.arms["arm{arm}"] = []
+    if arm > 0 { project.arms["arm{rng.below(arm)}"].push("arm{arm}") }
+  }
+
+  for arm in 0..arm_count {
+    edit parts = project.arms["arm{arm}"]
+    for _ in parts.size..1 + rng.below(4) {
+      name = "piece{project.pieces.size}"
+      weight = unit * (1 + rng.below(90_000 / unit))
+      project.pieces[name] = Wood { weight, size: 1 + rng.below(100) }
+      parts.insert(rng.below(parts.size + 1), name)
+    }
+  }
+
+  for rod in 0..arm_count + rng.below(3) {
+    weight = unit * (1 + rng.below(30_000 / unit))
+    project.rods["rod{rod}"] = Wood { weight, size: 80 + rng.below(600) }
+  }
+
+  if rng.below(4) == 0 { project.top_rod = "rod0" }
+  project
+}
+
+fn in_grams(weight: Int) -> Text { "{weight / 1_000}.{(weight % 1_000 / 10).zero_pad(2)} g" }
+
+pub fn Project.plan_file(self) -> Text {
+  var text = "end margin: {@margin} mm\nhole spacing: {@spacing} mm\nclearance: {@clearance} mm\n"
+  text.add("max counterweight: {in_grams(@max_counterweight)}\n")
+  for name, it in @pieces {
+    text.add("piece {name}: {in_grams(it.weight)}, {it.size} mm\n")
+  }
+
+  for name, it in @rods {
+    text.add("rod {name}: {in_grams(it.weight)}, {it.size} mm\n")
+  }
+
+  for name, parts in @arms {
+    on = if name == "arm0" and @top_rod is some(rod) { " on {rod}" } else { "" }
+    text.add("arm {name}{on}: {parts.join(", ")}\n")
+  }
+
+  text
+}
+
+// One numbered section of the list.
+data Made {
+  rod: Text,
+  pivot: Int? = none,
+  holes: List<(Text, Int)> = [],
+  counterweights: List<(Int, Int)> = [],
+}
+
+type Grams = Decimal(3)
+
+fn read_list(list: Str) -> Map<Text, Made> {
+  var made = Map<Text, Made>(), arm = ""
+  for line in list.lines() {
+    words = line.words().list()
+    if words is [_, "Arm", name, "on", "level", _, "use", "rod", rod, ..] {
+      arm = name.trim_suffix(",")
+      made[arm] = Made { rod }
+    }
+
+    [number, "mm", ..] = words else continue
+    mark = number.to_int() else panic("a mark is a whole number")
+    match words[2..] {
+      ["drill", "BALANCE", ..] => made[arm].pivot = mark
+      ["drill", "for", "arm", name, ..] | ["drill", "for", name, ..] =>
+        made[arm].holes.push((name, mark))
+      ["stick", "a", weight, "g", ..] =>
+        made[arm].counterweights.push(((Grams.read(weight) else panic("a weight")).units, mark))
+      else => panic("the maker can't follow this line")
+    }
+  }
+
+  made
+}
+
+// Where a piece or a rod may be along a line, in half millimeters from some string. Things come
+// closest when all the rods lie along one line, each one way round or the other.
+data Shadow { level: Int, from: Int, to: Int }
+
+// Tests a piece or an arm and all below it. Returns its weight, and every shadow that it can cast.
+fn Project.hang(self, name: Str, made: Map<Text, Made>) -> (Int, List<Shadow>) {
+  if @pieces.get(name) is some(piece) {
+    return (piece.weight, [Shadow { level: 0, from: -piece.size, to: piece.size }])
+  }
+
+  arm = made[name]
+  rod = @rods[arm.rod]
+  pivot = arm.pivot else panic("an arm has a balance point")
+  expect arm.holes.map(hole => hole.0) == @arms[name]
+
+  all_holes = (arm.holes.map(hole => hole.1) + [pivot]).sorted()
+  expect all_holes.all(hole => hole >= @margin and rod.size - hole >= @margin)
+  for i in 1..all_holes.size { expect all_holes[i] - all_holes[i - 1] >= @spacing }
+
+  // The moment is about the rod's left end, and doubled.
+  var weight = rod.weight, moment = rod.weight * rod.size
+  expect arm.counterweights.sum(it => it.0) <= @max_counterweight
+  for (extra, mark) in arm.counterweights {
+    expect 0 <= mark <= rod.size
+    weight += extra
+    moment += 2 * extra * mark
+  }
+
+  var shadows: List<Shadow> = [Shadow { level: 0, from: -2 * pivot, to: 2 * (rod.size - pivot) }]
+  for (part, hole) in arm.holes {
+    (part_weight, below) = @hang(part, made)
+    weight += part_weight
+    moment += 2 * part_weight * hole
+    shift = 2 * (hole - pivot)
+    moved =
+      below.map(it => Shadow { level: it.level + 1, from: it.from + shift, to: it.to + shift })
+    for left in shadows {
+      expect moved.all(right => right.level != left.level or right.from - left.to >= 2 * @clearance)
+    }
+
+    shadows.extend(moved)
+  }
+
+  expect moment == 2 * weight * pivot
+  (weight, shadows + shadows.map(it => Shadow { level: it.level, from: -it.to, to: -it.from }))
+}
+
+pub fn Project.build_from(self, list: Str) {
+  made = read_list(list)
+  expect Set.of(made.map((_, arm) => arm.rod)).size == @arms.size
+  if @top_rod is some(rod) { expect made["arm0"].rod == rod }
+  (weight, shadows) = @hang("arm0", made)
+  width = shadows.map(it => it.to).max() else panic("the top rod casts a shadow")
+  total = Grams.units(weight).text().without_trailing_zeros()
+  expect list.contains("weighs {total} g, and turns in a circle {width} mm across")
+}
