@@ -5,6 +5,7 @@ import ./fitting { NoFit, Stuck }
 import ./mobile { Arm }
 import ./plan { Plan }
 import ./refining
+import ./rules
 import ./workshop { Workshop }
 
 pub type NoDesign = too_few_rods(arms: Int, rods: Int) | no_fit(NoFit) | gave_up
@@ -32,6 +33,8 @@ fn explain_stuck(stuck: Stuck) -> Text {
 const steps_to_fit = 1_000_000_000  // This is a few seconds' work.
 
 pub fn design(plan: Plan) -> Arm {
+  claim if succeeds { rules.are_kept(:arm(result), plan.limits) }
+
   if plan.rods.size < plan.arms.size { fail NoDesign.too_few_rods(plan.arms.size, plan.rods.size) }
 
   var shop = Workshop(plan, Effort { steps_left: steps_to_fit })

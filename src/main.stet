@@ -7,7 +7,11 @@ import system
 import ./design { NoDesign }
 import ./entries { Mistake }
 import ./plan
+import ./rules
 import ./sheet
+
+// No drilling list is written for a mobile that breaks a rule.
+claim before sheet.write(wanted, top) { rules.are_kept(:arm(top), wanted.limits) }
 
 // Prints where to drill the rods of a hanging mobile, so that each one balances.
 data Options {

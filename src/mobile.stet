@@ -1,5 +1,6 @@
 // A finished mobile, with every hole marked. A mark is a distance from its rod's left end.
 import ./measures { Length, Milligrams, Millimeters, Weight }
+import ./rules
 
 // A piece's width is that of the circle that it sweeps as it turns on its string.
 pub data Piece { name: Text, weight: Weight, width: Length }
@@ -32,6 +33,8 @@ pub data Arm {
 
 // The pull on the part's string, in milligrams.
 pub fn Part.weight(self) -> Int {
+  claim result == rules.total_weight(self)
+
   match self {
     :piece(piece) => piece.weight
     :arm(arm) => {
@@ -45,6 +48,10 @@ pub fn Part.weight(self) -> Int {
 // The width of the circle that's swept `level` levels below the part, or none if nothing hangs that
 // low. Level 0 is the piece or the rod itself.
 pub fn Part.sweep(self, level: Int) -> Int? {
+  claim every offset: Int {
+    if rules.can_be_at(self, level, offset) { result is some(width) and -width <= offset <= width }
+  }
+
   match self {
     :piece(piece) => if level == 0 { piece.width } else { none }
     :arm(arm) if level == 0 => 2 * max(arm.pivot, arm.rod.length - arm.pivot)

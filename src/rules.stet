@@ -1,0 +1,105 @@
+// What it means for a mobile to be right. Nothing here runs: the checks are proved against it.
+import ./mobile { Arm, Hanger, Limits, Part }
+
+// The rules hold for the part and for all that hangs from it.
+pub spec fn are_kept(part: Part, limits: Limits) -> Bool {
+  match part {
+    :piece(_) => true
+    :arm(arm) => hangs_level(arm)
+      and holes_are_allowed(arm, limits)
+      and branches_stay_apart(arm, limits)
+      and counterweight_is_allowed(arm, limits)
+      and every hanger in arm.hangers { are_kept(hanger.part, limits) }
+  }
+}
+
+pub spec fn total_weight(part: Part) -> Int {
+  match part {
+    :piece(piece) => piece.weight
+    :arm(arm) => arm.rod.weight
+      + (arm.counterweight?.weight else 0)
+      + arm.hangers.sum(hanger => total_weight(hanger.part))
+  }
+}
+
+// The moments about the pivot cancel. They're doubled, so the rod's middle is at `length`.
+pub spec fn hangs_level(arm: Arm) -> Bool {
+  of_rod = arm.rod.weight * (arm.rod.length - 2 * arm.pivot)
+  of_extra = if arm.counterweight is some(it) { 2 * it.weight * (it.mark - arm.pivot) } else { 0 }
+  of_parts = arm.hangers.sum(hanger => 2 * total_weight(hanger.part) * (hanger.hole - arm.pivot))
+  of_rod + of_extra + of_parts == 0
+}
+
+pub spec fn holes_are_allowed(arm: Arm, limits: Limits) -> Bool {
+  holes = arm.hangers.map(hanger => hanger.hole) + [arm.pivot]
+  every i, hole in holes {
+    hole >= limits.end_margin
+      and arm.rod.length - hole >= limits.end_margin
+      and every j in 0..i { distance(hole, holes[j]) >= limits.hole_spacing }
+  }
+}
+
+pub spec fn counterweight_is_allowed(arm: Arm, limits: Limits) -> Bool {
+  if arm.counterweight is some(it) {
+    it.weight <= limits.max_counterweight and it.mark <= arm.rod.length
+  }
+}
+
+spec fn distance(a: Int, b: Int) -> Int { max(a - b, b - a) }
+
+// Any two things on one level hang from different holes of some rod. Measured along that rod, they
+// stay the clearance apart however everything below it is turned.
+pub spec fn branches_stay_apart(arm: Arm, limits: Limits) -> Bool {
+  every i, right in arm.hangers {
+    every j in 0..i { stay_apart(arm.hangers[j], right, limits.clearance) }
+  }
+}
+
+pub spec fn stay_apart(left: Hanger, right: Hanger, clearance: Int) -> Bool {
+  every level: Int { stay_apart_on(level, left, right, clearance) }
+}
+
+pub spec fn stay_apart_on(level: Int, left: Hanger, right: Hanger, clearance: Int) -> Bool {
+  every a: Int, b: Int {
+    if can_be_at(left.part, level, a) and can_be_at(right.part, level, b) {
+      (2 * right.hole + b) - (2 * left.hole + a) >= 2 * clearance
+    }
+  }
+}
+
+// Whether some turn of the rods puts wood `level` levels below the part, and `offset` half
+// millimeters from its string in a given direction. A hole that circles a pivot can be shifted from
+// it by anything up to the distance between them.
+pub spec fn can_be_at(part: Part, level: Int, offset: Int) -> Bool {
+  match part {
+    :piece(piece) => level == 0 and distance(offset, 0) <= piece.width
+    :arm(arm) if level == 0 => distance(offset, 0) <= 2 * arm.pivot
+      or distance(offset, 0) <= 2 * (arm.rod.length - arm.pivot)
+    :arm(arm) => level > 0 and any hanger in arm.hangers {
+      any below: Int {
+        distance(offset, below) <= 2 * distance(hanger.hole, arm.pivot)
+          and can_be_at(hanger.part, level - 1, below)
+      }
+    }
+  }
+}
+
+// Nothing hangs below a level that's empty, so a check can stop at the first one.
+pub proof fn no_level_is_skipped(part: Part, higher: Int) {
+  require higher >= 0
+  claim every level: Int, offset: Int {
+    if level >= higher and can_be_at(part, level, offset) { can_be_at(part, higher, 0) }
+  }
+
+  if part is :arm(arm) and higher > 0 {
+    prove every hanger in arm.hangers {
+      every level: Int, offset: Int {
+        if level >= higher - 1 and can_be_at(hanger.part, level, offset) {
+          can_be_at(hanger.part, higher - 1, 0)
+        }
+      }
+    } by {
+      no_level_is_skipped(hanger.part, higher - 1)
+    }
+  }
+}
