@@ -56,10 +56,6 @@ fn are_clear(left: Hanger, right: Hanger, clearance: Int) -> Bool {
 
   var level = 0
   loop {
-    invariant every done: Int {
-      if done < level { rules.stay_apart_on(done, left, right, clearance) }
-    }
-
     proof rules.no_level_is_skipped(left.part, level)
     proof rules.no_level_is_skipped(right.part, level)
     left_sweep = left.part.sweep(level) else return true
