@@ -30,14 +30,15 @@ fn explain_stuck(stuck: Stuck) -> Text {
   }
 }
 
-const steps_to_fit = 1_000_000_000  // This is a few seconds' work.
+// A billion steps are a second or two of work.
+fn steps_to_fit(plan: Plan) -> Int { 1_000_000_000 + 20_000_000 * plan.arms.size }
 
 pub fn design(plan: Plan) -> Arm {
   claim if succeeds { rules.are_kept(:arm(result), plan.limits) }
 
   if plan.rods.size < plan.arms.size { fail NoDesign.too_few_rods(plan.arms.size, plan.rods.size) }
 
-  var shop = Workshop(plan, Effort { steps_left: steps_to_fit })
+  var shop = Workshop(plan, Effort { steps_left: steps_to_fit(plan) })
   var done = fitting.fit(edit shop) catch e {
     match e {
       NoFit(no_fit) => fail NoDesign.no_fit(no_fit)

@@ -31,6 +31,7 @@ pub fn drill(row: Row, rod: Rod, style: Style, edit effort: Effort) -> Drilling?
 fn with_counterweight(row: Row, rod: Rod, style: Style, edit effort: Effort) -> Drilling? {
   least = try least_counterweight(row, rod, edit effort)
   for step in counterweight_steps {
+    if is_too_coarse(step, row, rod) { continue }
     var weight = least.round_up(step)
     while weight <= row.limits.max_counterweight {
       found = best(lever_for(row, rod, weight, edit effort), style, edit effort)
@@ -40,6 +41,14 @@ fn with_counterweight(row: Row, rod: Rod, style: Style, edit effort: Effort) -> 
   }
 
   none
+}
+
+// Every moment but the rod's own is a multiple of the weights' common divisor, so that one has to
+// be.
+fn is_too_coarse(step: Int, row: Row, rod: Rod) -> Bool {
+  var divisor = step.gcd(rod.weight)
+  for weight in row.weights { divisor = divisor.gcd(weight) }
+  rod.weight * rod.length % (2 * divisor) != 0
 }
 
 // Nothing lighter can tip the rod far enough. Bisection works because a heavier counterweight does
@@ -73,29 +82,57 @@ fn best(lever: Lever, style: Style, edit effort: Effort) -> Drilling? {
   whole_rod = lever.whole_rod()
 
   // Where nothing balances, one search usually shows that, and saves trying every window.
-  if attempt(lever, whole_rod, edit effort) is :nothing { return none }
+  if attempt(lever, whole_rod, steps_for_a_window, edit effort) is :nothing { return none }
 
   var play = 0
   while play < lever.length {
     window = window_for(lever, style, play)
-    if attempt(lever, window, edit effort) is :found(drilling) { return drilling }
+    if attempt(lever, window, steps_for_a_window, edit effort) is :found(drilling) {
+      return drilling
+    }
+
     play += 1 + play / 4
   }
 
-  lever.solve(whole_rod, edit effort)
+  search_each_pivot(lever, edit effort)
+}
+
+// The last resort. A pivot that has no solution can take far longer than one that has, so the
+// pivots take turns, with more steps in each round. The first few get most, since on a long row
+// any pivot will do, but each one takes many steps.
+fn search_each_pivot(lever: Lever, edit effort: Effort) -> Drilling? {
+  var window = lever.whole_rod(), steps = steps_for_a_window
+  var pivots = List.filled_by(window.pivot.size(), n => window.pivot.nth_from_middle(n))
+  while not pivots.is_empty() {
+    var unfinished = List<Int>()
+    for rank, pivot in pivots {
+      window.pivot = Span { low: pivot, high: pivot }
+      match attempt(lever, window, steps / (rank + 1), edit effort) {
+        :found(drilling) => return drilling
+        :nothing => {}
+        :unfinished => unfinished.push(pivot)
+      }
+    }
+
+    pivots = unfinished
+    steps *= 4
+  }
+
+  none
 }
 
 type Attempt = found(Drilling) | nothing | unfinished
 
-fn attempt(lever: Lever, window: Window, edit effort: Effort) -> Attempt {
-  var allowance = Effort { steps_left: steps_for_a_window }
+fn attempt(lever: Lever, window: Window, steps: Int, edit effort: Effort) -> Attempt {
+  allowed = min(steps, effort.steps_left)
+  var allowance = Effort { steps_left: allowed }
   outcome: Attempt = {
     if lever.solve(window, edit allowance) is some(drilling) { :found(drilling) } else { :nothing }
   } catch OutOfEffort {} {
     :unfinished
   }
 
-  effort.spend(steps_for_a_window - allowance.steps_left)
+  effort.spend(allowed - allowance.steps_left)
   outcome
 }
 

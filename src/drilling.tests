@@ -72,3 +72,37 @@ test "a counterweight is used only if no drilling is exact, and is the one that 
 
   expect exact > 200 and helped > 200 and impossible > 200
 }
+
+test "the last resort finds a drilling whenever trying them all finds one" {
+  for seed in 0..1_000 {
+    small = small_rod(seed)
+    row = Row(small.loads, small.limits)
+    var effort = Effort { steps_left: 50_000_000 }
+    if search_each_pivot(Lever(row, small.rod), edit effort) is some(found) {
+      expect small.exact().has((found.pivot, found.holes))
+    } else {
+      expect small.exact().is_empty()
+    }
+  }
+}
+
+test "a crowded row of matching birds is solved" {
+  weights = List.filled_by(12, at => 50_000 + 100 * (at * at % 4))
+  var effort = Effort { steps_left: 200_000_000 }
+  row = Row(weights.map(weight => Load { weight, sweeps: [30] }), Limits {})
+  rod = Rod { name: "rod", weight: 35_370, length: each(600, 1_201) }
+  expect drill(row, rod, :tight, edit effort) is not none
+}
+
+test "a high limit on counterweights doesn't slow the search for a fine one" {
+  var effort = Effort { steps_left: 50_000_000 }
+  loads = [Load { weight: 99_990, sweeps: [40] }, Load { weight: 77_770, sweeps: [50] }]
+  row = Row(loads, Limits { max_counterweight: 100_000_000 })
+  found = drill(row, Rod { name: "rod", weight: 9_970, length: 999 }, :spread, edit effort)
+  expect found?.counterweight?.weight == 5
+}
+
+test "a row of a hundred pieces is solved" {
+  expect drilled(10_000, 500_100, List.filled_by(100, at => 10_000 + 100 * (at * 389 % 800)))
+    is not none
+}

@@ -15,14 +15,14 @@ pub data Drilling { pivot: Int, holes: List<Int>, counterweight: Counterweight? 
 // The marks from `low` to `high`, including both.
 pub data Span { low: Int, high: Int }
 
-fn Span.size(self) -> Int { max(@high - @low + 1, 0) }
+pub fn Span.size(self) -> Int { max(@high - @low + 1, 0) }
 
 pub fn Span.within(self, other: Span) -> Span {
   Span { low: max(@low, other.low), high: min(@high, other.high) }
 }
 
 // Counts outward from the middle, where the later marks have most freedom.
-fn Span.nth_from_middle(self, n: Int) -> Int {
+pub fn Span.nth_from_middle(self, n: Int) -> Int {
   middle = (@low + @high).floor_div(2)
   if n % 2 == 1 { middle + (n + 1) / 2 } else { middle - n / 2 }
 }
@@ -196,13 +196,16 @@ fn Lever.keep_right_of(self, edit spans: [Span], load: Int, mark: Int) {
 // Finds marks for the loads from turn `next` on that add exactly `moment`, and returns all marks.
 fn Lever.place(self, next: Int, spans: [Span], moment: Int, edit effort: Effort) -> List<Int>? {
   turn = @turns.get(next) else return spans.map(span => span.low)
+  effort.spend(6 * spans.size)
+  if not @can_match_remainder(next, spans, moment) { return none }
+
   later = @moments(next + 1, spans)
   marks = spans[turn.load].within(Span {
     low: (moment - later.high).ceil_div(turn.weight),
     high: (moment - later.low).floor_div(turn.weight),
   })
 
-  effort.spend(4 * spans.size + marks.size())
+  effort.spend(marks.size())
   for n in 0..marks.size() {
     mark = marks.nth_from_middle(n)
     rest = moment - turn.weight * mark
@@ -212,4 +215,19 @@ fn Lever.place(self, next: Int, spans: [Span], moment: Int, edit effort: Effort)
   }
 
   none
+}
+
+// Loads of nearly equal weight can only add up to near a multiple of that weight. Without this
+// test, a row of matching birds would be tried in every arrangement.
+fn Lever.can_match_remainder(self, first: Int, spans: [Span], moment: Int) -> Bool {
+  common = @turns[@turns.size - 1].weight
+  var least = 0, most = 0
+  for turn in @turns[first..] {
+    excess = (turn.weight + common / 2) % common - common / 2
+    span = spans[turn.load]
+    least += min(excess * span.low, excess * span.high)
+    most += max(excess * span.low, excess * span.high)
+  }
+
+  (moment - least).floor_mod(common) <= most - least
 }
