@@ -1,14 +1,14 @@
 // Turns a plan into a finished mobile. The search proposes one, and the checks decide.
 import ./checks
-import ./effort { Effort, OutOfEffort }
-import ./fitting { NoFit, Stuck }
+import ./effort { Effort }
+import ./fitting { GaveUp, NoFit, Stuck }
 import ./mobile { Arm }
 import ./plan { Plan }
 import ./refining
 import ./rules
 import ./workshop { Workshop }
 
-pub type NoDesign = too_few_rods(arms: Int, rods: Int) | no_fit(NoFit) | gave_up
+pub type NoDesign = too_few_rods(arms: Int, rods: Int) | no_fit(NoFit) | gave_up(arm: Text)
 
 pub fn NoDesign.explain(self) -> Text {
   match self {
@@ -16,7 +16,8 @@ pub fn NoDesign.explain(self) -> Text {
     :no_fit(NoFit { closest, tried_every_rod: true }) => explain_stuck(closest)
     :no_fit(NoFit { closest, tried_every_rod: false }) =>
       "{explain_stuck(closest)} (there were too many choices of rods to try them all)"
-    :gave_up => "gave up after a long search: try fewer things on each rod"
+    :gave_up(arm) => "gave up on arm `{arm}` after a long search: "
+      + "try a longer rod, fewer things on it, or weights with fewer decimals"
   }
 }
 
@@ -42,7 +43,7 @@ pub fn design(plan: Plan) -> Arm {
   var done = fitting.fit(edit shop) catch e {
     match e {
       NoFit(no_fit) => fail NoDesign.no_fit(no_fit)
-      OutOfEffort(_) => fail NoDesign.gave_up
+      GaveUp(gave_up) => fail NoDesign.gave_up(gave_up.arm)
     }
   }
 

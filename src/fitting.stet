@@ -14,20 +14,22 @@ pub data Stuck { arm: Text, least_length: Int, longest_rod: Int }
 
 pub data NoFit { closest: Stuck, tried_every_rod: Bool }
 
+// The effort ran out on this arm, before any arm had been stuck.
+pub data GaveUp { arm: Text }
+
 type Search {
   done: List<Drilled> = [],
   has_skipped_a_detour: Bool = false,
   closest: (Int, Stuck)? = none,  // The furthest arm that the search has been stuck on.
 }
 
-// The plan has to have a rod for each arm. This fails with OutOfEffort only if it hasn't found any
-// arm to be stuck on.
+// The plan has to have a rod for each arm.
 pub fn fit(edit shop: Workshop) -> List<Drilled> {
   var search = Search {}, detours = 0
   loop {
     search.has_skipped_a_detour = false
     fits = search.finish(edit shop, detours) catch OutOfEffort {} {
-      (_, closest) = search.closest else fail OutOfEffort {}
+      (_, closest) = search.closest else fail GaveUp { arm: shop.plan.arms[search.done.size].name }
       fail NoFit { closest, tried_every_rod: false }
     }
 
