@@ -1,4 +1,4 @@
-// mobile [PLAN]
+// mobile [--example] [PLAN]
 //
 // Reads a plan for a hanging mobile, and prints where to drill its rods.
 import cli
@@ -16,9 +16,12 @@ claim before sheet.write(wanted, top) { rules.are_kept(:arm(top), wanted.limits)
 // Prints where to drill the rods of a hanging mobile, so that each one balances.
 data Options {
   plan: cli.File?,  // the plan, which is read from standard input if it's left out
-}
+  example: Bool,    // print a plan to start from
+} where not (example and plan is not none), "--example doesn't take a plan"
 
 Options is cli.Cli { plan as "PLAN" }
+
+const example_plan: [u8] = embed "../examples/birds.txt"
 
 const cannot_be_made: u8 = 1
 const bad_input: u8 = 2
@@ -36,7 +39,7 @@ fn report(exit_code: u8, message: Str) -> u8 {
   io.report(exit_code, "mobile: {system.unquoted_line(message)}")
 }
 
-fn print(text: Str) -> u8 {
+fn print(text: [u8]) -> u8 {
   io.with_stdout(add => add(text)) catch e {
     return report(output_lost, "the output is incomplete: {e}")
   }
@@ -46,6 +49,8 @@ fn print(text: Str) -> u8 {
 
 fn main() -> u8 {
   options = cli.read<Options>("mobile") catch e { return cli.report(e) }
+  if options.example { return print(example_plan) }
+
   input = io.reader_or_stdin(options.plan?.path()).read_all() catch e {
     return report(bad_input, "{e}")
   }

@@ -99,6 +99,14 @@ test "a plan that can't be read exits with 2, and says why" with scenarios {
   })
 }
 
+test "the example plan can be made" with scenarios {
+  with_tool(() => {
+    made = run_command("", input: run_command("--example").stdout)
+    expect made.exit_code == 0 and made.stdout.contains("3. Arm top, on level 0: use rod jarrah")
+    expect run_command("--example plan.txt").exit_code == 2
+  })
+}
+
 test "a reader that goes away ends the tool with 141" with scenarios {
   with_tool(() => {
     process = start_command("plan.txt")
