@@ -1,0 +1,41 @@
+#!/bin/sh
+# Runs the deepest and the widest plans that are allowed, and a very large pile of rods.
+set -eu
+
+fine_limits() {
+  printf 'end margin: 1 mm\nhole spacing: 1 mm\nclearance: 1 mm\n'
+}
+
+# Expects the plan on standard input to be made, with this many holes.
+expect_holes() {
+  "$PROGRAM" > list
+  holes=$(grep -c ' mm  drill ' list)
+  [ "$holes" = "$1" ] || { echo "expected $1 holes, but got $holes"; exit 1; }
+}
+
+{
+  fine_limits
+  echo 'piece a0: 1 g, 1 mm'
+  seq 999 | awk '{ print "rod r" $1 ": 10000 mm, 100 g\narm a" $1 ": a" $1 - 1 }'
+} | expect_holes 1998
+
+{
+  fine_limits
+  echo 'rod r: 10000 mm, 500 g'
+  seq 999 | awk '{ print "piece p" $1 ": " 10 + $1 * 37 % 80 " g, 5 mm" }'
+  echo "arm top: $(seq 999 | sed 's/^/p/' | paste -s -d , -)"
+} | expect_holes 1000
+
+{
+  printf 'piece a: 10.1 g, 20 mm\npiece b: 33 g, 50 mm\narm top: a, b\n'
+  seq 100000 | awk '{ print "rod r" $1 ": " 101 + 2 * ($1 % 4000) " mm, " 1 + $1 % 900 ".01 g" }'
+} | expect_holes 3
+
+# The heaviest and longest numbers don't overflow.
+expect_holes 3 <<PLAN
+max counterweight: 100000 g
+piece a: 100000 g, 4000 mm
+piece b: 70000 g, 5000 mm
+rod r: 10000 mm, 100000 g
+arm top: a, b
+PLAN
