@@ -19,7 +19,7 @@ arm parrots:      galah, lorikeet, little birds
 arm little birds: fairy wren, silvereye
 
 # You can leave these out. They're then as shown here.
-end margin: 10 mm       # from a hole's centre to the end of its rod
-hole spacing: 10 mm     # between the centres of two holes
+end margin: 10 mm       # from a hole's center to the end of its rod
+hole spacing: 10 mm     # between the centers of two holes
 clearance: 10 mm        # between things on one level, as they turn
 max counterweight: 5 g  # on any one rod

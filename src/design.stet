@@ -12,7 +12,8 @@ pub type NoDesign = too_few_rods(arms: Int, rods: Int) | no_fit(NoFit) | gave_up
 
 pub fn NoDesign.explain(self) -> Text {
   match self {
-    :too_few_rods(arms, rods) => "each arm needs a rod, but the plan has {arms.with_noun("arm", "arms")} and {rods.with_noun("rod", "rods")}"
+    :too_few_rods(arms, rods) => "each arm needs a rod, but the plan has "
+      + "{arms.with_noun("arm", "arms")} and {rods.with_noun("rod", "rods")}"
     :no_fit(NoFit { closest, tried_every_rod: true }) => explain_stuck(closest)
     :no_fit(NoFit { closest, tried_every_rod: false }) =>
       "{explain_stuck(closest)} (there were too many choices of rods to try them all)"

@@ -8,9 +8,9 @@ import ./row { Row }
 
 // What a drilling aims for. It decides which drilling is chosen, but never whether there is one.
 pub type Style =
-  | tight    // the holes close together, so that the lower levels take little room
-  | centred  // the pivot in the middle, so that the rod itself takes little room
-  | spread   // the holes out at the ends, which looks best
+  | tight     // the holes close together, so that the lower levels take little room
+  | centered  // the pivot in the middle, so that the rod itself takes little room
+  | spread    // the holes out at the ends, which looks best
 
 // A narrow window only improves an answer, so one that takes longer than this is passed over.
 const steps_for_a_window = 500_000
@@ -141,18 +141,18 @@ fn window_for(lever: Lever, style: Style, play: Int) -> Window {
   var window = lever.whole_rod()
   spare = window.holes[0].high - window.holes[0].low
   gaps = max(window.holes.size - 1, 1)
-  centring = centring_shift(lever, window).clamp(0, spare)
+  centering = centering_shift(lever, window).clamp(0, spare)
   for at, edit span in window.holes {
     shift = match style {
-      :tight => centring
-      :centred | :spread => spare * at / gaps
+      :tight => centering
+      :centered | :spread => spare * at / gaps
     }
 
     span = around(span.low + shift, play, span)
   }
 
   // A hole has to move several times as far as the pivot does to make up for it.
-  if style is :centred {
+  if style is :centered {
     window.pivot = around(lever.length / 2, play / 8, window.pivot)
   }
 
@@ -160,7 +160,7 @@ fn window_for(lever: Lever, style: Style, play: Int) -> Window {
 }
 
 // How far the loads have to move, from being packed at the left end, to balance at the middle.
-fn centring_shift(lever: Lever, whole_rod: Window) -> Int {
+fn centering_shift(lever: Lever, whole_rod: Window) -> Int {
   var moment = 0
   for at, weight in lever.row.weights { moment += weight * whole_rod.holes[at].low }
   lever.length / 2 - moment / lever.row.weights.sum()

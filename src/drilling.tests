@@ -18,8 +18,8 @@ test "the other styles save room" {
   expect drilled(400, 10_000, [30_000, 10_000]) == Drilling { pivot: 124, holes: [10, 390] }
   expect drilled(400, 10_000, [10_000, 10_000], :tight)
     == Drilling { pivot: 200, holes: [175, 225] }
-  centred = drilled(400, 10_000, [30_000, 10_000], :centred) else panic("it balances")
-  expect 180 <= centred.pivot <= 200 and centred.holes[1] > 300
+  centered = drilled(400, 10_000, [30_000, 10_000], :centered) else panic("it balances")
+  expect 180 <= centered.pivot <= 200 and centered.holes[1] > 300
 }
 
 test "a piece that hangs alone is balanced by the rod" {

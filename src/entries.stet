@@ -129,9 +129,8 @@ fn read_length(text: Str, least: Int) -> Int {
     return length
   }
 
-  fail BadLine {
-    message: "expected whole millimeters from {least} mm to {max_millimeters} mm, but found `{text}`",
-  }
+  range = "from {least} mm to {max_millimeters} mm"
+  fail BadLine { message: "expected whole millimeters {range}, but found `{text}`" }
 }
 
 type Grams = Decimal(2)

@@ -30,7 +30,7 @@ test "a plan in a file or on standard input gets its drilling list" with scenari
     The mobile weighs 110 g, and turns in a circle 570 mm across.
     Holes are at least 10 mm from an end, and 10 mm from each other.
     Things on the same level pass at least 10 mm apart.
-    Mark one end of each rod, and measure from it to the centre of each hole.
+    Mark one end of each rod, and measure from it to the center of each hole.
 
     1. Arm lower, on level 1: use rod pine (200 mm, 10 g)
        10 mm  drill  for wren (25 g)

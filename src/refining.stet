@@ -51,7 +51,7 @@ fn with_better_rod(edit shop: Workshop, done: [Drilled], arm: Size) -> List<Dril
 // Moves each arm's holes out toward its ends, unless that takes another counterweight.
 fn spread_out(edit shop: Workshop, edit done: List<Drilled>) {
   for arm in reverse 0..done.size {
-    for style in [Style.spread, Style.centred] {
+    for style in [Style.spread, Style.centered] {
       changed = redrill(edit shop, done, [Change { arm, rod: done[arm].rod, style }]) else continue
       if counterweights(changed) <= counterweights(done) {
         done = changed

@@ -1,7 +1,7 @@
 // Writes the drilling list that the maker takes to the bench.
 import unicode
 import ./measures { grams, in_thousands }
-import ./mobile { Arm, Part }
+import ./mobile { Arm, Limits, Part }
 import ./plan { Plan }
 
 // An arm and where it hangs. The top arm is on level 0.
@@ -36,13 +36,13 @@ fn heading(plan: Plan, top: Arm) -> Text {
     level += 1
   }
 
-  limits = plan.limits
+  Limits { end_margin, hole_spacing, clearance, .. } = plan.limits
   """
     DRILLING LIST
     The mobile weighs {grams(whole.weight())}, and turns in a circle {width} mm across.
-    Holes are at least {limits.end_margin} mm from an end, and {limits.hole_spacing} mm from each other.
-    Things on the same level pass at least {limits.clearance} mm apart.
-    Mark one end of each rod, and measure from it to the centre of each hole.
+    Holes are at least {end_margin} mm from an end, and {hole_spacing} mm from each other.
+    Things on the same level pass at least {clearance} mm apart.
+    Mark one end of each rod, and measure from it to the center of each hole.
 
     """
 }
