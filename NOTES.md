@@ -6,7 +6,10 @@
   then turn underneath a higher piece.
 - **Does a counterweight need a hole?** Here it doesn't. It's stuck or wrapped on the rod at a mark.
 - **How far does "no exact position exists" reach?** Here it's judged for each rod, with what hangs
-  from it already drilled. An exact position wins even if it's far from the rod's ends.
+  from it already drilled. An exact position wins even if it's far from the rod's ends, or takes more
+  room under the rod above than a counterweight would.
+- **Is a tiny counterweight worth listing?** The spec says "exactly", so even 0.005 g is listed,
+  though it's less than a string weighs.
 
 ## Rules that must always hold
 1. Every rod balances exactly, counting its own weight and any counterweight on the list.
@@ -16,3 +19,24 @@
 5. I'm only asked for a counterweight on a rod that can't balance without one, and it's never
    heavier than I allow.
 6. A mistake in my file is pointed out, and never guessed at.
+
+## Other rules
+- Strings, the wood that's drilled out and a rod's thickness count for nothing.
+- A rod needs room to turn just as a piece does. The balance point is a hole like any other, so
+  nothing hangs directly under it.
+- An arm can hold a single thing, which the rod's own weight then balances.
+- Each arm gets the shortest rod that works, smallest arm first. A different rod is used, even a much
+  longer one, if that saves a counterweight.
+- Holes go near the ends and evenly between them, unless the arm above needs the room or that would
+  take another counterweight.
+- A rod has one counterweight at most, inside the end margins. Its mark can be a hole's, and then it
+  goes on that string. It's the lightest multiple of 0.5 g that works, or failing that of 0.05 g, or
+  of 0.005 g.
+- If the search can't tell whether a rod has an exact drilling, it gives up and says so, and doesn't
+  add a counterweight. That can happen with a dozen nearly equal pieces crowded on one rod.
+- The same plan always gets the same list.
+- Names ignore case and extra spaces, and can't contain `,`, `:` or `#`. An arm's name can't contain
+  ` on `. A piece and an arm can't share a name.
+- A piece that the plan doesn't hang isn't a mistake. It's named at the end of the list, as are the
+  rods that are left over.
+- Only the first mistake in a plan is reported. The file has to be UTF-8.
