@@ -57,7 +57,7 @@ no list is written for a mobile that fails the check, and that in one that passe
 - Every rod balances exactly, counting its own weight, its counterweight and all that hangs below it.
 - Pieces and rods on the same level stay the clearance apart, however the rods turn.
 - No hole is closer to an end or to another hole than you allow.
-- No counterweight is heavier than you allow.
+- No counterweight is heavier, or closer to an end, than you allow.
 
 src/rules.stet says this precisely.
 

@@ -66,6 +66,8 @@ fn are_clear(left: Hanger, right: Hanger, clearance: Int) -> Bool {
 }
 
 fn has_allowed_counterweight(arm: Arm, limits: Limits) -> Bool {
+  claim result == rules.counterweight_is_allowed(arm, limits)
+
   extra = arm.counterweight else return true
   extra.weight <= limits.max_counterweight and is_within_margins(arm, extra.mark, limits)
 }

@@ -39,6 +39,15 @@ test "a counterweight counts on its own rod and on the one above, and has limits
   expect not is_sound(arm(100, 50, [(10, bird(12)), (90, bird(10))], off_the_end), Limits {})
 }
 
+test "a counterweight may be at an end margin, and no further out" {
+  // The birds hang well inside the margins, so only the counterweight can be too close to an end.
+  left = arm(100, 50, [(30, bird(10)), (70, bird(14))], Counterweight { mark: 10, weight: 2_000 })
+  right = arm(100, 50, [(30, bird(14)), (70, bird(10))], Counterweight { mark: 90, weight: 2_000 })
+  helped = each(left, right)
+  expect is_sound(helped, Limits { end_margin: 10 })
+  expect not is_sound(helped, Limits { end_margin: 11 })
+}
+
 test "a lower rod has to balance too" {
   tilted = arm(100, 50, [(10, bird(11)), (90, bird(9))])
   expect is_sound(arm(200, 100, [(10, pair()), (190, bird(30))]), Limits {})

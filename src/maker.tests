@@ -129,7 +129,7 @@ fn Project.hang(self, name: Str, made: Map<Text, Made>) -> (Int, List<Shadow>) {
   var weight = rod.weight, moment = rod.weight * rod.size
   expect arm.counterweights.sum(it => it.0) <= @max_counterweight
   for (extra, mark) in arm.counterweights {
-    expect 0 <= mark <= rod.size
+    expect mark >= @margin and rod.size - mark >= @margin
     weight += extra
     moment += 2 * extra * mark
   }

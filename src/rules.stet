@@ -33,16 +33,19 @@ pub spec fn hangs_level(arm: Arm) -> Bool {
 pub spec fn holes_are_allowed(arm: Arm, limits: Limits) -> Bool {
   holes = arm.hangers.map(hanger => hanger.hole) + [arm.pivot]
   every i, hole in holes {
-    hole >= limits.end_margin
-      and arm.rod.length - hole >= limits.end_margin
+    is_inside_margins(hole, arm, limits)
       and every j in 0..i { distance(hole, holes[j]) >= limits.hole_spacing }
   }
 }
 
 pub spec fn counterweight_is_allowed(arm: Arm, limits: Limits) -> Bool {
   if arm.counterweight is some(it) {
-    it.weight <= limits.max_counterweight and it.mark <= arm.rod.length
+    it.weight <= limits.max_counterweight and is_inside_margins(it.mark, arm, limits)
   }
+}
+
+spec fn is_inside_margins(mark: Int, arm: Arm, limits: Limits) -> Bool {
+  mark >= limits.end_margin and arm.rod.length - mark >= limits.end_margin
 }
 
 spec fn distance(a: Int, b: Int) -> Int { max(a - b, b - a) }
