@@ -36,7 +36,7 @@
   add a counterweight. That can happen with a dozen nearly equal pieces crowded on one rod.
 - The same plan always gets the same list.
 - Names ignore case and extra spaces, and can't contain `,`, `:` or `#`. An arm's name can't contain
-  ` on `. A piece and an arm can't share a name.
+  the word `on`, in any case. A piece and an arm can't share a name.
 - A piece that the plan doesn't hang isn't a mistake. It's named at the end of the list, as are the
   rods that are left over.
 - Only the first mistake in a plan is reported. The file has to be UTF-8.

@@ -93,10 +93,11 @@ fn Entries.set(edit self, setting: Setting, value: Str) {
 }
 
 fn read_arm(heading: Str, parts: Str) -> ArmEntry {
-  (name, rod) = heading.cut_text(" on ")
+  words = heading.words().list()
+  on = words.find_where(word => word.lower_ascii() == "on")
   ArmEntry {
-    name: read_name(name),
-    rod: if rod is some(named) { read_name(named) } else { none },
+    name: read_name(words[..on else words.size].join(" ")),
+    rod: if on is some(at) { read_name(words[at + 1..].join(" ")) } else { none },
     parts: parts.split(',').list().map(part => read_name(part)),
   }
 }

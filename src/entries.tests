@@ -29,6 +29,14 @@ test "capitals, spacing and a Windows editor's marks make no difference" {
     == read("piece fairy wren: 12 g, 45 mm\nend margin: 5 mm")
 }
 
+test "the rod that's chosen for an arm is never taken for a part of its name" {
+  chosen = read("arm top bar {each("on", "On", "ON")} red gum: a").arms[0].entry
+  expect chosen == ArmEntry { name: "top bar", rod: "red gum", parts: ["a"] }
+  expect mistake_in("arm on oak: a") == "1: a name is missing"
+  expect mistake_in("arm top on: a") == "1: a name is missing"
+  expect read("arm only onions: a").arms[0].entry.name == "only onions"
+}
+
 test "a weight is never rounded or guessed at" {
   weight = each("12", "0 g", "-1 g", "1.234 g", "1 kg", "100000.01 g", "90000000000000000 g", "g")
   expect mistake_in("piece a: {weight}, 5 mm")
