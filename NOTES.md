@@ -39,4 +39,5 @@
   the word `on`, in any case. A piece and an arm can't share a name.
 - A piece that the plan doesn't hang isn't a mistake. It's named at the end of the list, as are the
   rods that are left over.
+- A line ends with LF or CR LF. Any other line break in the middle of a comment is a mistake.
 - Only the first mistake in a plan is reported. The file has to be UTF-8.

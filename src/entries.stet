@@ -32,7 +32,13 @@ table Setting       | words: Str {
 pub fn read(text: Str) -> Entries {
   var entries = Entries {}, settings = Set<Setting>()
   for index, raw in text.trim_prefix("\u{feff}").lines() {
-    content = tidy(raw.cut('#').0)
+    (code, comment) = raw.cut('#')
+    if hides_a_line(comment else "") {
+      message = "there's an unusual line break in this comment, which would hide the next line"
+      fail Mistake { line: index + 1, message }
+    }
+
+    content = tidy(code)
     if content.is_empty() { continue }
     entries.add(content, index + 1, edit settings) catch bad {
       fail Mistake { line: index + 1, message: bad.message }
@@ -40,6 +46,17 @@ pub fn read(text: Str) -> Entries {
   }
 
   entries
+}
+
+// Some editors start a new line at these characters and some don't, so what follows one may or may
+// not be meant as a part of the comment.
+fn hides_a_line(comment: Str) -> Bool {
+  chars = comment.char_list()
+  chars.find_where(is_line_break) is some(at) and not chars[at..].all(c => c.is_space())
+}
+
+fn is_line_break(c: Char) -> Bool {
+  c is '\r' | '\u{b}' | '\u{c}' | '\u{85}' | '\u{2028}' | '\u{2029}'
 }
 
 // Leaves one plain space between words, and none at the ends.

@@ -37,6 +37,13 @@ test "the rod that's chosen for an arm is never taken for a part of its name" {
   expect read("arm only onions: a").arms[0].entry.name == "only onions"
 }
 
+test "a comment doesn't hide a line that follows an unusual line break" {
+  line_break = each("\r", "\u{b}", "\u{c}", "\u{85}", "\u{2028}", "\u{2029}")
+  expect mistake_in("clearance: 5 mm  # close{line_break}end margin: 25 mm")
+    == "1: there's an unusual line break in this comment, which would hide the next line"
+  expect mistake_in("clearance: 5 mm  # close{line_break}\r\nend margin: 25 mm") == "no mistake"
+}
+
 test "a weight is never rounded or guessed at" {
   weight = each("12", "0 g", "-1 g", "1.234 g", "1 kg", "100000.01 g", "90000000000000000 g", "g")
   expect mistake_in("piece a: {weight}, 5 mm")
