@@ -58,14 +58,16 @@ no list is written for a mobile that fails the check, and that in one that passe
 - Pieces and rods on the same level stay the clearance apart, however the rods turn.
 - No hole is closer to an end or to another hole than you allow.
 - No counterweight is heavier, or closer to an end, than you allow.
+- It's the mobile in the plan, as that was read. Every arm is there once, with its pieces in order and
+  their weights and widths unchanged. Each rod is one of yours, the one that you chose if you did, and
+  none is used twice.
 
 src/rules.stet says this precisely.
 
 **Only tested:**
 
-- That the plan is read correctly, that the mobile is the one in the plan with no rod used twice, and
-  that the printed numbers are the checked ones. The tests build hundreds of random mobiles from their
-  printed lists.
+- That the plan is read correctly, and that the printed numbers are the checked ones. The tests build
+  hundreds of random mobiles from their printed lists.
 - That a rod gets a counterweight only if no drilling of it is exact, and is turned down only if none
   works. The tests compare this with trying every drilling, on small rods.
 - Choosing the rods, and finding a mobile at all.

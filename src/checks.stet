@@ -1,7 +1,40 @@
 // Tests a finished mobile against the rules. These checks share no arithmetic with the search that
 // proposes the holes, so a slip there can't get past them.
 import ./mobile { Arm, Hanger, Limits, Part }
+import ./plan { Plan, PlannedPart }
 import ./rules
+
+// Whether this is the mobile that the maker asked for, on the maker's own rods.
+pub fn follows_plan(top: Arm, plan: Plan) -> Bool {
+  claim result == rules.is_as_planned(top, plan)
+
+  if plan.arms.is_empty() or not matches(:arm(top), :arm(plan.arms.size - 1), plan) { return false }
+  arms = top.bottom_up()
+  names = Set.of(arms.map(arm => arm.name))
+  names.size == arms.size
+    and Set.of(arms.map(arm => arm.rod.name)).size == arms.size
+    and plan.arms.all(planned => names.has(planned.name))
+}
+
+fn matches(part: Part, planned: PlannedPart, plan: Plan) -> Bool {
+  claim result == rules.is_made_from(part, planned, plan)
+
+  match planned {
+    :piece(wanted) => part is :piece(piece) and piece == wanted
+    :arm(position) => {
+      :arm(arm) = part else return false
+      wanted = plan.arms.get(position) else return false
+      has_its_rod = match wanted.rod {
+        some(chosen) => plan.rods.get(chosen) == arm.rod
+        none => plan.rods.has(arm.rod)
+      }
+
+      if not has_its_rod or arm.name != wanted.name { return false }
+      arm.hangers.size == wanted.parts.size
+        and every at, hanger in arm.hangers { matches(hanger.part, wanted.parts[at], plan) }
+    }
+  }
+}
 
 // Whether the part keeps every rule, and so does all that hangs from it.
 pub fn is_sound(part: Part, limits: Limits) -> Bool {

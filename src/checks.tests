@@ -1,4 +1,5 @@
 import ./mobile { Counterweight, Piece, Rod }
+import ./plan { PlannedArm }
 
 fn bird(grams: Int, width: Int = 20) -> Part {
   :piece(Piece { name: "bird", weight: grams * 1000, width })
@@ -82,4 +83,68 @@ test "two arms can't meet underneath a piece that hangs between them" {
   too_wide = [(43, pair(39)), (101, bird(30, 2)), (159, pair(32))]
   expect is_sound(arm(182, 100, fits), limits)
   expect not is_sound(arm(182, 100, too_wide), limits)
+}
+
+const wren = Piece { name: "wren", weight: 10_000, width: 20 }
+const emu = Piece { name: "emu", weight: 90_000, width: 50 }
+
+// These are alike but for their names, so only a name tells them apart.
+fn dowel(name: Str) -> Rod { Rod { name, weight: 10_000, length: 200 } }
+
+// The top arm has to be on the oak, and holds an arm with the wren, and then the emu.
+fn two_arms() -> Plan {
+  Plan {
+    arms: [
+      PlannedArm { name: "low", rod: none, parts: [:piece(wren)] },
+      PlannedArm { name: "top", rod: 1, parts: [:arm(0), :piece(emu)] },
+    ],
+    rods: [dowel("pine"), dowel("oak"), dowel("ash")],
+    spare_pieces: [],
+    limits: Limits {},
+  }
+}
+
+// Where the holes are has no bearing on whether a mobile follows its plan.
+fn made(name: Str, rod: Rod, parts: [Part]) -> Arm {
+  Arm { name, rod, pivot: 0, hangers: parts.map(part => Hanger { hole: 0, part }) }
+}
+
+fn low(rod: Rod = dowel("pine"), piece: Piece = wren) -> Part {
+  :arm(made("low", rod, [:piece(piece)]))
+}
+
+fn is_accepted(parts: [Part], rod: Rod = dowel("oak")) -> Bool {
+  follows_plan(made("top", rod, parts), two_arms())
+}
+
+test "an arm may be on any spare rod, unless the plan chooses one" {
+  expect is_accepted([low(dowel(each("pine", "ash"))), :piece(emu)])
+  expect not is_accepted([low(), :piece(emu)], dowel("ash"))
+}
+
+test "a rod can't be used twice, made up or altered" {
+  pine = dowel("pine")
+  rod = each(dowel("oak"), dowel("elm"), Rod { ..pine, length: 199 }, Rod { ..pine, weight: 9_990 })
+  expect not is_accepted([low(rod), :piece(emu)])
+}
+
+test "a piece can't be dropped, added, moved or altered" {
+  expect not is_accepted([low()])
+  expect not is_accepted([low(), :piece(emu), :piece(emu)])
+  expect not is_accepted([:piece(emu), low()])
+  expect not is_accepted([low(piece: emu), :piece(wren)])
+  expect not is_accepted([:piece(wren), :piece(emu)])
+  altered =
+    each(Piece { ..wren, weight: 10_010 }, Piece { ..wren, width: 19 }, Piece { ..wren, name: "x" })
+  expect not is_accepted([low(piece: altered), :piece(emu)])
+}
+
+test "an arm can't be left out or made twice, even if the plan was put together wrongly" {
+  var upside_down = two_arms()
+  upside_down.arms.reverse()
+  expect not follows_plan(made("low", dowel("pine"), [:piece(wren)]), upside_down)
+
+  var doubled = two_arms()
+  doubled.arms[1].parts = [:arm(0), :arm(0)]
+  expect not follows_plan(made("top", dowel("oak"), [low(), low(dowel("ash"))]), doubled)
 }

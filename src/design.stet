@@ -37,6 +37,7 @@ fn steps_to_fit(plan: Plan) -> Int { 1_000_000_000 + 20_000_000 * plan.arms.size
 
 pub fn design(plan: Plan) -> Arm {
   claim if succeeds { rules.are_kept(:arm(result), plan.limits) }
+  claim if succeeds { rules.is_as_planned(result, plan) }
 
   if plan.rods.size < plan.arms.size { fail NoDesign.too_few_rods(plan.arms.size, plan.rods.size) }
 
@@ -52,5 +53,6 @@ pub fn design(plan: Plan) -> Arm {
 
   top = workshop.assemble(plan, plan.arms.size - 1, done)
   if not checks.is_sound(:arm(top), plan.limits) { panic("the search broke one of the rules") }
+  if not checks.follows_plan(top, plan) { panic("the search didn't follow the plan") }
   top
 }

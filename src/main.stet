@@ -13,6 +13,11 @@ import ./sheet
 // No drilling list is written for a mobile that breaks a rule.
 claim before sheet.write(wanted, top) { rules.are_kept(:arm(top), wanted.limits) }
 
+// Nor is one written for any mobile but the one in the plan that was read.
+claim before sheet.write(wanted, top) {
+  last plan.read returned wanted and rules.is_as_planned(top, wanted)
+}
+
 // Prints where to drill the rods of a hanging mobile, so that each one balances.
 data Options {
   plan: cli.File?,  // the plan, which is read from standard input if it's left out

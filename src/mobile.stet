@@ -31,6 +31,19 @@ pub data Arm {
   counterweight: Counterweight? = none,
 }
 
+// The arm and all those below it, each after all that hang from it.
+pub fn Arm.bottom_up(self) -> List<read Arm> {
+  claim result == rules.arms_in(self)
+
+  var arms = List<read Arm>()
+  for hanger in @hangers {
+    if hanger.part is :arm(lower) { arms.append(lower.bottom_up()) }
+  }
+
+  arms.push(self)
+  arms
+}
+
 // The pull on the part's string, in milligrams.
 pub fn Part.weight(self) -> Int {
   claim result == rules.total_weight(self)

@@ -1,5 +1,42 @@
 // What it means for a mobile to be right. Nothing here runs: the checks are proved against it.
 import ./mobile { Arm, Hanger, Limits, Part }
+import ./plan { Plan, PlannedPart }
+
+// The mobile is the plan's top arm, no arm is left out, and no arm or rod appears twice.
+pub spec fn is_as_planned(top: Arm, plan: Plan) -> Bool {
+  arms = arms_in(top)
+  plan.arms.size > 0
+    and is_made_from(:arm(top), :arm(plan.arms.size - 1), plan)
+    and every planned in plan.arms {
+      any arm in arms { arm.name == planned.name }
+    }
+    and every i, arm in arms {
+      every j in 0..i {
+        arms[j].name != arm.name and arms[j].rod.name != arm.rod.name
+      }
+    }
+}
+
+// An arm and all those below it, each after all that hang from it.
+pub spec fn arms_in(top: Arm) -> [Arm] {
+  top.hangers.flat_map(hanger => if hanger.part is :arm(lower) { arms_in(lower) } else { [] })
+    + [top]
+}
+
+// Each piece and rod has the name, the weight and the size that the maker gave. An arm is on the
+// chosen rod if there is one, and has just the planned parts, in their order.
+pub spec fn is_made_from(part: Part, planned: PlannedPart, plan: Plan) -> Bool {
+  match part {
+    :piece(piece) => planned is :piece(wanted) and piece == wanted
+    :arm(arm) => planned is :arm(position)
+      and plan.arms.get(position) is some(wanted)
+      and arm.name == wanted.name
+      and plan.rods.has(arm.rod)
+      and (if wanted.rod is some(chosen) { plan.rods.get(chosen) == arm.rod })
+      and arm.hangers.size == wanted.parts.size
+      and every at, hanger in arm.hangers { is_made_from(hanger.part, wanted.parts[at], plan) }
+  }
+}
 
 // The rules hold for the part and for all that hangs from it.
 pub spec fn are_kept(part: Part, limits: Limits) -> Bool {
