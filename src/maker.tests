@@ -48,6 +48,10 @@ pub fn Project.new(seed: Int) -> Project {
   }
 
   if rng.below(4) == 0 { project.top_rod = "rod0" }
+  for spare in 0..rng.below(3) {
+    project.pieces["spare{spare}"] = Wood { weight: unit, size: 9 }
+  }
+
   project
 }
 
@@ -127,7 +131,7 @@ fn Project.hang(self, name: Str, made: Map<Text, Made>) -> (Int, List<Shadow>) {
 
   // The moment is about the rod's left end, and doubled.
   var weight = rod.weight, moment = rod.weight * rod.size
-  expect arm.counterweights.sum(it => it.0) <= @max_counterweight
+  expect arm.counterweights.size <= 1 and arm.counterweights.sum(it => it.0) <= @max_counterweight
   for (extra, mark) in arm.counterweights {
     expect mark >= @margin and rod.size - mark >= @margin
     weight += extra
@@ -159,6 +163,81 @@ pub fn Project.build_from(self, list: Str) {
   if @top_rod is some(rod) { expect made["arm0"].rod == rod }
   (weight, shadows) = @hang("arm0", made)
   width = shadows.map(it => it.to).max() else panic("the top rod casts a shadow")
-  total = Grams.units(weight).text().without_trailing_zeros()
-  expect list.contains("weighs {total} g, and turns in a circle {width} mm across")
+
+  // The rods, marks and counterweights settle every other word and number on the list.
+  var lines: List<Text> = [
+    "DRILLING LIST",
+    "The mobile weighs {printed(weight)} g, and turns in a circle {width} mm across.",
+    "Holes are at least {@margin} mm from an end, and {@spacing} mm from each other.",
+    "Things on the same level pass at least {@clearance} mm apart.",
+    "Mark one end of each rod, and measure from it to the center of each hole.",
+    "",
+  ]
+
+  for index, arm in @bottom_up("arm0") { lines.append(@section(index + 1, arm, made)) }
+  lines.append(@closing(made))
+  expect list.lines().map(line => line.words().list().join(" ")) == lines
+}
+
+fn printed(thousandths: Int) -> Text {
+  decimals = (thousandths % 1_000).zero_pad(3).trim_suffix("0").trim_suffix("0").trim_suffix("0")
+  "{thousandths / 1_000}.{decimals}".trim_suffix(".")
+}
+
+fn Project.bottom_up(self, name: Str) -> List<Text> {
+  parts = @arms.get(name) else return []
+  parts.flat_map(part => @bottom_up(part)) + [name]
+}
+
+fn Project.arm_above(self, name: Str) -> Text? {
+  @arms.keys().first_where(arm => @arms[arm].has(name))
+}
+
+fn Project.level(self, name: Str) -> Int {
+  if @arm_above(name) is some(above) { @level(above) + 1 } else { 0 }
+}
+
+fn Project.section(self, number: Int, name: Str, made: Map<Text, Made>) -> List<Text> {
+  arm = made[name]
+  rod = @rods[arm.rod]
+  pivot = arm.pivot else panic("an arm has a balance point")
+  support = if @arm_above(name) is some(above) { "arm {above}" } else { "the ceiling" }
+  var rows: List<(Int, Text)> = [(pivot, "drill BALANCE POINT, hangs from {support}")]
+  var pulls = List<(Int, Int)>()  // Each weight, and its mark in thousandths of a millimeter.
+  for (part, hole) in arm.holes {
+    (weight, _) = @hang(part, made)
+    kind = if @arms.has(part) { "arm " } else { "" }
+    rows.push((hole, "drill for {kind}{part} ({printed(weight)} g)"))
+    pulls.push((weight, 1_000 * hole))
+  }
+
+  pulls.push((rod.weight, 500 * rod.size))
+  for (weight, mark) in arm.counterweights {
+    rows.push((mark, "stick a {printed(weight)} g counterweight (it needs no hole)"))
+    pulls.push((weight, 1_000 * mark))
+  }
+
+  var left = List<Text>(), right = List<Text>()
+  for (weight, mark) in pulls {
+    reach = mark - 1_000 * pivot
+    if reach < 0 { left.push("{printed(weight)} x {printed(-reach)}") }
+    if reach > 0 { right.push("{printed(weight)} x {printed(reach)}") }
+  }
+
+  wood = "{arm.rod} ({rod.size} mm, {printed(rod.weight)} g)"
+  var lines: List<Text> = ["{number}. Arm {name}, on level {@level(name)}: use rod {wood}"]
+  for (mark, words) in rows.sorted_by(row => row.0) { lines.push("{mark} mm {words}") }
+  lines + ["Check (g x mm): {left.join(" + ")} = {right.join(" + ")}", ""]
+}
+
+fn Project.closing(self, made: Map<Text, Made>) -> List<Text> {
+  var lines: List<Text> = ["Cut the strings so that each level hangs clear below the one above it."]
+  rods = @rods.keys().filter(rod => not made.any((_, arm) => arm.rod == rod))
+  if not rods.is_empty() { lines.push("Rods left over: {rods.join(", ")}") }
+  pieces = @pieces.keys().filter(piece => @arm_above(piece) is none)
+  if not pieces.is_empty() {
+    lines.push("Pieces that aren't in the plan: {pieces.join(", ")}")
+  }
+
+  lines
 }
