@@ -18,6 +18,13 @@ claim before sheet.write(wanted, top) {
   last plan.read returned wanted and rules.is_as_planned(top, wanted)
 }
 
+// What's printed is the example or that list, unchanged. Only --help is printed in another way.
+claim before print(text) {
+  text == example_plan or (last sheet.write returned list and text == list.bytes)
+}
+
+claim never uses Stdout except [print, cli.read, cli.report]
+
 // Prints where to drill the rods of a hanging mobile, so that each one balances.
 data Options {
   plan: cli.File?,  // the plan, which is read from standard input if it's left out

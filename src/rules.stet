@@ -143,3 +143,16 @@ pub proof fn no_level_is_skipped(part: Part, higher: Int) {
     }
   }
 }
+
+pub proof fn every_arm_hangs_level(top: Arm, limits: Limits) {
+  require are_kept(:arm(top), limits)
+  claim every arm in arms_in(top) { hangs_level(arm) }
+
+  prove every hanger in top.hangers {
+    if hanger.part is :arm(lower) {
+      every arm in arms_in(lower) { hangs_level(arm) }
+    }
+  } by {
+    if hanger.part is :arm(lower) { every_arm_hangs_level(lower, limits) }
+  }
+}

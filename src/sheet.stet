@@ -3,15 +3,20 @@ import unicode
 import ./measures { grams, in_thousands }
 import ./mobile { Arm, Limits, Part }
 import ./plan { Plan }
+import ./rules
 
 // An arm and where it hangs. The top arm is on level 0.
 type Step { arm: read Arm, above: Str?, level: Int }
 
-// One row of an arm's table.
-type Mark { at: Int, action: Text, purpose: Text }
+// One row of an arm's table. The weights are in milligrams.
+type Mark { at: Int, purpose: Purpose }
+type Purpose = hole(part: read Part, weight: Int) | balance_point | counterweight(weight: Int)
 
 pub fn write(plan: Plan, top: Arm) -> Text {
+  proved require rules.are_kept(:arm(top), plan.limits)
+
   steps = bottom_up(top, none, 0)
+  proof rules.every_arm_hangs_level(top, plan.limits)
   var sections: List<Text> = [heading(plan, top)]
   for index, step in steps { sections.push(instructions(index + 1, step)) }
   sections.push(closing(plan, steps))
@@ -19,13 +24,35 @@ pub fn write(plan: Plan, top: Arm) -> Text {
 }
 
 fn bottom_up(arm: Arm, above: Str?, level: Int) -> List<Step> {
+  // Each arm gets one step, after those that hang from it.
+  claim result.map(step => step.arm) == rules.arms_in(arm)
+  claim result.last() is some(step) and step.above == above and step.level == level
+
+  // Every other step names the arm that it hangs from, and is one level below it.
+  claim every step in result[..result.size - 1] {
+    any upper in result { hangs_from(step, upper) }
+  }
+
   var steps = List<Step>()
-  for hanger in arm.hangers {
+  for at, hanger in arm.hangers {
+    invariant steps.map(step => step.arm)
+      == arm.hangers[..at].flat_map(it => if it.part is :arm(lower) {
+        rules.arms_in(lower)
+      } else {
+        []
+      })
+
     if hanger.part is :arm(lower) { steps.append(bottom_up(lower, arm.name, level + 1)) }
   }
 
   steps.push(Step { arm, above, level })
   steps
+}
+
+spec fn hangs_from(step: Step, upper: Step) -> Bool {
+  step.above == upper.arm.name
+    and step.level == upper.level + 1
+    and any hanger in upper.arm.hangers { hanger.part is :arm(lower) and lower == step.arm }
 }
 
 fn heading(plan: Plan, top: Arm) -> Text {
@@ -48,34 +75,61 @@ fn heading(plan: Plan, top: Arm) -> Text {
 }
 
 fn instructions(number: Int, step: Step) -> Text {
+  proved require rules.hangs_level(step.arm)
+
   arm = step.arm
   rod = "{arm.rod.name} ({arm.rod.length} mm, {grams(arm.rod.weight)})"
-  rows: List<List<Text>> = marks(step).map(mark => ["", "{mark.at} mm", mark.action, mark.purpose])
-  table = unicode.format_table(rows, [:left, :right])
+  table = unicode.format_table(marks(arm).map(mark => cells(mark, step.above)), [:left, :right])
   "{number}. Arm {arm.name}, on level {step.level}: use rod {rod}\n{table}  {working(arm)}\n"
 }
 
-fn marks(step: Step) -> List<Mark> {
-  arm = step.arm
+fn marks(arm: Arm) -> List<Mark> {
+  // There's a row for each hole and any counterweight, from left to right, and for nothing else.
+  claim every hanger in arm.hangers {
+    any mark in result {
+      mark.at == hanger.hole
+        and mark.purpose is :hole(part, weight)
+        and part == hanger.part
+        and weight == rules.total_weight(part)
+    }
+  }
+
+  claim result.has(Mark { at: arm.pivot, purpose: :balance_point })
+  claim if arm.counterweight is some(extra) {
+    result.has(Mark { at: extra.mark, purpose: :counterweight(extra.weight) })
+  }
+
+  claim result.size == arm.hangers.size + if arm.counterweight is none { 1 } else { 2 }
+  claim every i in 1..result.size { result[i - 1].at <= result[i].at }
+
   var all_marks = arm.hangers.map(hanger => Mark {
     at: hanger.hole,
-    action: "drill",
-    purpose: "for {name_of(hanger.part)} ({grams(hanger.part.weight())})",
+    purpose: :hole(hanger.part, hanger.part.weight()),
   })
 
-  support = if step.above is some(name) { "arm {name}" } else { "the ceiling" }
-  all_marks.push(Mark {
-    at: arm.pivot,
-    action: "drill",
-    purpose: "BALANCE POINT, hangs from {support}",
-  })
-
+  all_marks.push(Mark { at: arm.pivot, purpose: :balance_point })
   if arm.counterweight is some(extra) {
-    purpose = "a {grams(extra.weight)} counterweight (it needs no hole)"
-    all_marks.push(Mark { at: extra.mark, action: "stick", purpose })
+    all_marks.push(Mark { at: extra.mark, purpose: :counterweight(extra.weight) })
   }
 
   all_marks.sorted_by(mark => mark.at)
+}
+
+fn cells(mark: Mark, above: Str?) -> List<Text> {
+  at = "{mark.at} mm"
+  match mark.purpose {
+    :hole(part, weight) => ["", at, "drill", "for {name_of(part)} ({grams(weight)})"]
+    :balance_point => {
+      support = if above is some(name) { "arm {name}" } else { "the ceiling" }
+      ["", at, "drill", "BALANCE POINT, hangs from {support}"]
+    }
+    :counterweight(weight) => [
+      "",
+      at,
+      "stick",
+      "a {grams(weight)} counterweight (it needs no hole)",
+    ]
+  }
 }
 
 fn name_of(part: Part) -> Text {
@@ -88,6 +142,8 @@ fn name_of(part: Part) -> Text {
 // The lever equation, so that the maker can check it with a pencil. The rod's own weight acts at
 // its middle.
 fn working(arm: Arm) -> Text {
+  proved require rules.hangs_level(arm)
+
   var pulls = arm.hangers.map(hanger => Pull {
     weight: hanger.part.weight(),
     halves: 2 * (hanger.hole - arm.pivot),
@@ -98,9 +154,25 @@ fn working(arm: Arm) -> Text {
     pulls.push(Pull { weight: extra.weight, halves: 2 * (extra.mark - arm.pivot) })
   }
 
-  left = pulls.filter(pull => pull.halves < 0).map(pull => pull.term())
-  right = pulls.filter(pull => pull.halves > 0).map(pull => pull.term())
-  "Check (g x mm): {left.join(" + ")} = {right.join(" + ")}"
+  prove pulls.sum(pull => pull.weight * pull.halves) == 0
+  proof sides_add_up(pulls)
+  equation(pulls.filter(pull => pull.halves < 0), pulls.filter(pull => pull.halves > 0))
+}
+
+fn equation(left: [Pull], right: [Pull]) -> Text {
+  // A maker who works out both sides gets the same number.
+  proved require left.sum(pull => pull.weight * pull.halves.abs())
+    == right.sum(pull => pull.weight * pull.halves.abs())
+
+  left_side = left.map(pull => pull.term()).join(" + ")
+  right_side = right.map(pull => pull.term()).join(" + ")
+  "Check (g x mm): {left_side} = {right_side}"
+}
+
+proof fn sides_add_up(pulls: [Pull]) {
+  claim pulls.sum(pull => pull.weight * pull.halves)
+    == pulls.filter(pull => pull.halves > 0).sum(pull => pull.weight * pull.halves.abs())
+      - pulls.filter(pull => pull.halves < 0).sum(pull => pull.weight * pull.halves.abs())
 }
 
 // A weight, and how many half millimeters it is to the right of the pivot.
