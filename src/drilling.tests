@@ -1,6 +1,6 @@
 import ./mobile { Counterweight, Limits }
 import ./row { Load }
-import ./small_rods { small_rod }
+import ./small_rods { Scales, small_rod }
 
 // Drills a rod for pieces that are 40 mm wide. The weights are in milligrams.
 fn drilled(length: Int, rod_weight: Int, weights: [Int], style: Style = :spread) -> Drilling? {
@@ -49,9 +49,10 @@ test "a rod of odd length and odd weight gets a counterweight with one more deci
 
 test "a counterweight is used only if no drilling is exact, and is the one that the model picks" {
   style = each(Style.all)
+  scales = each(Scales.all)
   var exact = 0, helped = 0, impossible = 0
   for seed in 0..2_000 {
-    small = small_rod(seed)
+    small = small_rod(seed, scales)
     var effort = Effort { steps_left: 50_000_000 }
     found = drill(Row(small.loads, small.limits), small.rod, style, edit effort) else {
       expect small.exact().is_empty() and small.best_counterweight() is none
@@ -74,8 +75,9 @@ test "a counterweight is used only if no drilling is exact, and is the one that 
 }
 
 test "the last resort finds a drilling whenever trying them all finds one" {
+  scales = each(Scales.all)
   for seed in 0..1_000 {
-    small = small_rod(seed)
+    small = small_rod(seed, scales)
     row = Row(small.loads, small.limits)
     var effort = Effort { steps_left: 50_000_000 }
     if search_each_pivot(Lever(row, small.rod), edit effort) is some(found) {

@@ -1,12 +1,13 @@
 import ./effort { OutOfEffort }
 import ./mobile { Limits }
 import ./row { Load }
-import ./small_rods { small_rod }
+import ./small_rods { Scales, small_rod }
 
 test "a drilling is found whenever trying them all finds one" {
+  scales = each(Scales.all)
   var solved = 0
   for seed in 0..2_000 {
-    small = small_rod(seed)
+    small = small_rod(seed, scales)
     row = Row(small.loads, small.limits)
     lever = Lever(row, small.rod)
     var effort = Effort { steps_left: 1_000_000 }

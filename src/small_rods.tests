@@ -6,7 +6,32 @@ import ./row { Load }
 
 pub data SmallRod { rod: Rod, loads: List<Load>, limits: Limits }
 
-pub fn small_rod(seed: Int) -> SmallRod {
+// How finely the wood was weighed.
+pub type Scales = tenths | hundredths
+
+pub fn small_rod(seed: Int, scales: Scales) -> SmallRod {
+  match scales {
+    :tenths => in_tenths(seed)
+    :hundredths => in_hundredths(seed)
+  }
+}
+
+// Most of these are light, since heavy loads that are weighed so finely seldom balance exactly.
+fn in_hundredths(seed: Int) -> SmallRod {
+  var small = in_tenths(seed), rng = random.new(u64(seed + 1_000_000))
+  most = [6, 20, 300][rng.below(3)]
+  small.rod.weight = 10 * (1 + rng.below(most))
+  for edit load in small.loads {
+    load.weight = 10 * (1 + rng.below(most))
+
+    // A lower arm may carry a counterweight of 0.005 g.
+    if load.sweeps.size > 1 { load.weight += 5 * rng.below(2) }
+  }
+
+  small
+}
+
+fn in_tenths(seed: Int) -> SmallRod {
   var rng = random.new(u64(seed))
   unit = [100, 1_000][rng.below(2)]
   SmallRod {
