@@ -118,12 +118,28 @@ test "a reader that goes away ends the tool with 141" with scenarios {
 test "a mobile that's built from the printed list keeps every rule" {
   var made = 0, with_counterweight = 0
   for seed in 0..1_000 {
-    project = Project(seed)
+    project = Project(seed, :real)
     list = drilling_list(project.plan_file()) catch NoDesign.no_fit(_) { continue }
     project.build_from(list)
+    for (rod, _) in project.helped_rods(list) { expect not rod.has_exact() }
     made += 1
     if list.contains("counterweight") { with_counterweight += 1 }
   }
 
   expect made > 600 and with_counterweight > 100
+}
+
+test "a finished toy has a counterweight only where it needs one, and the one that the model picks" {
+  var helped = 0
+  for seed in 0..1_000 {
+    project = Project(seed, :toy)
+    list = drilling_list(project.plan_file()) catch NoDesign.no_fit(_) { continue }
+    project.build_from(list)
+    for (rod, weight) in project.helped_rods(list) {
+      expect rod.exact().is_empty() and rod.best_counterweight() == weight
+      helped += 1
+    }
+  }
+
+  expect helped > 300
 }

@@ -1,6 +1,9 @@
 // A model of the maker, who writes a random plan, builds the mobile from the printed list, and sees
 // how it hangs. It's written from the spec, and calls none of the program's code.
 import random
+import ./mobile { Limits, Rod }
+import ./row { Load }
+import ./small_rods { SmallRod }
 
 // Weights are in milligrams. A piece's `size` is its width, and a rod's is its length.
 data Wood { weight: Int, size: Int }
@@ -16,17 +19,23 @@ pub type Project {
   max_counterweight: Int,
 }
 
-pub fn Project.new(seed: Int) -> Project {
+// What a project's numbers are drawn from. A toy is small enough to try every way of making it.
+pub table Kind | gap: Int | parts: Int | width: Int | shortest: Int | lengths: Int | weight: Int {
+  real         | 10       | 4          | 100        | 80            | 600          | 30_000
+  toy          | 1        | 3          | 5          | 10            | 24           | 3_000
+}
+
+pub fn Project.new(seed: Int, kind: Kind) -> Project {
   var rng = random.new(u64(seed))
   var project = Project {
-    margin: rng.below(20),
-    spacing: 1 + rng.below(30),
-    clearance: 1 + rng.below(20),
+    margin: rng.below(2 * kind.gap),
+    spacing: 1 + rng.below(3 * kind.gap),
+    clearance: 1 + rng.below(2 * kind.gap),
     max_counterweight: 1_000 * rng.below(6),
   }
 
   unit = [10, 100, 1_000][rng.below(3)]
-  arm_count = 1 + rng.below(4)
+  arm_count = 1 + rng.below(kind.parts)
   for arm in 0..arm_count {
     project.arms["arm{arm}"] = []
     if arm > 0 { project.arms["arm{rng.below(arm)}"].push("arm{arm}") }
@@ -34,17 +43,17 @@ pub fn Project.new(seed: Int) -> Project {
 
   for arm in 0..arm_count {
     edit parts = project.arms["arm{arm}"]
-    for _ in parts.size..1 + rng.below(4) {
+    for _ in parts.size..1 + rng.below(kind.parts) {
       name = "piece{project.pieces.size}"
-      weight = unit * (1 + rng.below(90_000 / unit))
-      project.pieces[name] = Wood { weight, size: 1 + rng.below(100) }
+      weight = unit * (1 + rng.below(3 * kind.weight / unit))
+      project.pieces[name] = Wood { weight, size: 1 + rng.below(kind.width) }
       parts.insert(rng.below(parts.size + 1), name)
     }
   }
 
   for rod in 0..arm_count + rng.below(3) {
-    weight = unit * (1 + rng.below(30_000 / unit))
-    project.rods["rod{rod}"] = Wood { weight, size: 80 + rng.below(600) }
+    weight = unit * (1 + rng.below(kind.weight / unit))
+    project.rods["rod{rod}"] = Wood { weight, size: kind.shortest + rng.below(kind.lengths) }
   }
 
   if rng.below(4) == 0 { project.top_rod = "rod0" }
@@ -155,6 +164,40 @@ fn Project.hang(self, name: Str, made: Map<Text, Made>) -> (Int, List<Shadow>) {
 
   expect moment == 2 * weight * pivot
   (weight, shadows + shadows.map(it => Shadow { level: it.level, from: -it.to, to: -it.from }))
+}
+
+// What a piece or an arm amounts to for the rod above it.
+fn Project.load(self, name: Str, made: Map<Text, Made>) -> Load {
+  (weight, shadows) = @hang(name, made)
+  var sweeps = List<Int>()
+  for shadow in shadows {
+    sweeps.grow_to(shadow.level + 1, 0)
+    sweeps[shadow.level] = max(sweeps[shadow.level], shadow.to)
+  }
+
+  Load { weight, sweeps }
+}
+
+fn Project.on_rod(self, name: Str, loads: [Load]) -> SmallRod {
+  SmallRod {
+    rod: Rod { name, weight: @rods[name].weight, length: @rods[name].size },
+    loads,
+    limits: Limits {
+      end_margin: @margin,
+      hole_spacing: @spacing,
+      clearance: @clearance,
+      max_counterweight: @max_counterweight,
+    },
+  }
+}
+
+// Each rod that the list gives a counterweight, with what really hangs from it, and that weight.
+pub fn Project.helped_rods(self, list: Str) -> List<(SmallRod, Int)> {
+  made = read_list(list)
+  made.filter_map((name, arm) => {
+    (weight, _) = try arm.counterweights.first()
+    (@on_rod(arm.rod, @arms[name].map(part => @load(part, made))), weight)
+  })
 }
 
 pub fn Project.build_from(self, list: Str) {

@@ -96,6 +96,62 @@ pub fn SmallRod.exact(self) -> List<(Int, List<Int>)> {
   @allowed().filter(((pivot, holes)) => @tilt(pivot, holes) == 0)
 }
 
+// The same as `not exact().is_empty()`, but quick enough for a rod of real size.
+pub fn SmallRod.has_exact(self) -> Bool {
+  // Moving a hole or the pivot changes the tilt by a multiple of this.
+  var step = @rod.weight
+  for load in @loads { step = step.gcd(load.weight) }
+  if @rod.weight / 2 * @rod.length % step != 0 { return false }
+
+  // The pivot is at the center of mass, so the moment about the left end has to be a multiple of
+  // the total weight. That leaves few marks for the last load.
+  total = @rod.weight + @loads.sum(load => load.weight)
+  last_marks = @marks().group_by(mark => @loads[@loads.size - 1].weight * mark % total)
+  var holes = List<Int>()
+  @can_finish(edit holes, @rod.weight / 2 * @rod.length, total, last_marks)
+}
+
+// Tries every mark for each load that has no hole yet.
+fn SmallRod.can_finish(
+  self,
+  edit holes: List<Int>,
+  moment: Int,
+  total: Int,
+  last_marks: Map<Int, List<Int>>,
+) -> Bool {
+  next = holes.size
+  weight = @loads[next].weight
+  if next == @loads.size - 1 {
+    marks = last_marks.get((-moment).floor_mod(total)) else return false
+    return marks.any(mark => @allows((moment + weight * mark) / total, holes + [mark]))
+  }
+
+  holes.push(@limits.end_margin)
+  while not @has_room(holes) { holes[next] += 1 }
+  while holes[next] <= @rod.length - @limits.end_margin {
+    if @can_finish(edit holes, moment + weight * holes[next], total, last_marks) { return true }
+    holes[next] += 1
+  }
+
+  holes.truncate(next)
+  false
+}
+
+// Whether the last of the holes and the pivot may go where they are.
+fn SmallRod.allows(self, pivot: Int, holes: [Int]) -> Bool {
+  @has_room(holes)
+    and min(pivot, @rod.length - pivot) >= @limits.end_margin
+    and holes.all(hole => (hole - pivot).abs() >= @limits.hole_spacing)
+}
+
+test "the quick way to find an exact drilling agrees with the plain one" {
+  scales = each(Scales.all)
+  for seed in 0..1_000 {
+    small = small_rod(seed, scales)
+    expect small.has_exact() == not small.exact().is_empty()
+  }
+}
+
 // The lightest counterweight that works, in half grams if possible, or else in the next decimal.
 pub fn SmallRod.best_counterweight(self) -> Int? {
   var working = List<Int>()
