@@ -1,6 +1,10 @@
 // These tests run the real main on a simulated machine.
 import server/scenarios { CommandResult, run_command, start_command }
+import ./drilling { Style }
+import ./effort { Effort }
 import ./maker { Project }
+import ./row { Load, Row }
+import ./small_rods { SmallRod }
 
 const two_arms = """
   piece wren: 25 g, 40 mm
@@ -126,7 +130,8 @@ test "a mobile that's built from the printed list keeps every rule" {
     if list.contains("counterweight") { with_counterweight += 1 }
   }
 
-  expect made > 600 and with_counterweight > 100
+  // These are the search's scores today, which a change shouldn't lower. Refusals are tested below.
+  expect made >= 621 and made - with_counterweight >= 292 and with_counterweight > 100
 }
 
 test "a finished toy has a counterweight only where it needs one, and the one that the model picks" {
@@ -142,4 +147,50 @@ test "a finished toy has a counterweight only where it needs one, and the one th
   }
 
   expect helped > 300
+}
+
+fn is_refused(project: Project) -> Bool {
+  _ = drilling_list(project.plan_file()) catch NoDesign.no_fit(_) { return true }
+  false
+}
+
+test "a toy is only refused if no choice of rods and holes would make it" {
+  set_time_limit(120s)
+  var refused = 0
+  for seed in 0..1_000 {
+    project = Project(seed, :toy)
+    if is_refused(project) {
+      expect not project.can_be_made(rod => rod.outcomes())
+      refused += 1
+    } else if seed < 200 {
+      expect project.can_be_made(rod => rod.outcomes())  // Or the model could always say no.
+    }
+  }
+
+  expect refused > 200
+}
+
+// A real rod has too many drillings to try, so these are the three that the search chooses among.
+fn in_each_style(small: SmallRod) -> List<Load> {
+  var loads = List<Load>()
+  for style in Style.all {
+    var effort = Effort { steps_left: 1_000_000_000 }
+    found = drilling.drill(Row(small.loads, small.limits), small.rod, style, edit effort) catch _ {
+      panic("a rod with four loads is soon drilled")
+    }
+
+    if found is some(it) {
+      loads.push(small.outcome(it.pivot, it.holes, it.counterweight?.weight else 0))
+    }
+  }
+
+  loads
+}
+
+test "a real plan is refused just when no choice of rods and styles would make it" {
+  set_time_limit(120s)
+  for seed in 0..1_000 {
+    project = Project(seed, :real)
+    expect is_refused(project) == not project.can_be_made(in_each_style)
+  }
 }

@@ -200,6 +200,40 @@ pub fn Project.helped_rods(self, list: Str) -> List<(SmallRod, Int)> {
   })
 }
 
+// Tries every rod for every arm, and every one of the drillings that `outcomes` gives for each.
+pub fn Project.can_be_made(self, outcomes: fn(SmallRod) -> List<Load>) -> Bool {
+  not @ways("arm0", outcomes).is_empty()
+}
+
+// One way to make a piece or an arm, and the rods that it uses up.
+data Way { rods: List<Text>, load: Load }
+
+fn Project.ways(self, name: Str, outcomes: fn(SmallRod) -> List<Load>) -> List<Way> {
+  if @pieces.get(name) is some(piece) {
+    return [Way { rods: [], load: Load { weight: piece.weight, sweeps: [piece.size] } }]
+  }
+
+  var rows: List<List<Way>> = [[]]
+  for part in @arms[name] {
+    ways = @ways(part, outcomes)
+    rows = rows.flat_map(row => ways.map(way => row + [way]))
+  }
+
+  var found = Set<Way>()
+  for row in rows {
+    for rod, _ in @rods {
+      rods = (row.flat_map(way => way.rods) + [rod]).sorted()
+      if Set.of(rods).size < rods.size { continue }
+      if @top_rod is some(chosen) and (rod == chosen) != (name == "arm0") { continue }
+      for load in outcomes(@on_rod(rod, row.map(way => way.load))) { found.add(Way { rods, load }) }
+
+      if name == "arm0" and not found.is_empty() { return found.keys() }
+    }
+  }
+
+  found.keys()
+}
+
 pub fn Project.build_from(self, list: Str) {
   made = read_list(list)
   expect Set.of(made.map((_, arm) => arm.rod)).size == @arms.size

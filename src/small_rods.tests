@@ -167,3 +167,37 @@ pub fn SmallRod.best_counterweight(self) -> Int? {
     else working.filter(weight => weight % 50 == 0).min()
     else working.filter(weight => weight % 5 == 0).min()
 }
+
+// What the drilled rod may amount to for the one above, if it only gets the counterweight that it
+// needs.
+pub fn SmallRod.outcomes(self) -> List<Load> {
+  allowed = @allowed()
+  if allowed.is_empty() { return [] }
+  exact = allowed.filter(((pivot, holes)) => @tilt(pivot, holes) == 0)
+  if not exact.is_empty() {
+    return exact.map(((pivot, holes)) => @outcome(pivot, holes, 0))
+  }
+
+  extra = @best_counterweight() else return []
+  marks = @marks()
+  allowed.filter_map(((pivot, holes)) => {
+    tilt = @tilt(pivot, holes)
+    if tilt % extra == 0 and marks.has(pivot - tilt / extra) {
+      @outcome(pivot, holes, extra)
+    } else {
+      none
+    }
+  })
+}
+
+pub fn SmallRod.outcome(self, pivot: Int, holes: [Int], extra: Int) -> Load {
+  var sweeps: List<Int> = [2 * max(pivot, @rod.length - pivot)]
+  for at, load in @loads {
+    for level, sweep in load.sweeps {
+      if sweeps.size == level + 1 { sweeps.push(0) }
+      sweeps[level + 1] = max(sweeps[level + 1], sweep + 2 * (holes[at] - pivot).abs())
+    }
+  }
+
+  Load { weight: @rod.weight + extra + @loads.sum(load => load.weight), sweeps }
+}
