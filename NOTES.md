@@ -10,6 +10,9 @@
   room under the rod above than a counterweight would.
 - **Is a tiny counterweight worth listing?** The spec says "exactly", so even 0.005 g is listed,
   though it's less than a string weighs.
+- **Must every mobile that can be made be found?** The spec only says "looking for". The search tries
+  three drillings of each rod, so it refuses a plan that only fits with some other drilling of a lower
+  arm. That's rare, and the last test in src/design.tests has an example.
 
 ## Rules that must always hold
 1. Every rod balances exactly, counting its own weight and any counterweight on the list.

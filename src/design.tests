@@ -1,4 +1,7 @@
+import ./lever { Drilling }
 import ./plan as plan_file
+import ./row { Load }
+import ./workshop { Drilled }
 
 fn designed(text: Str) -> Arm { design(plan_file.read(text)) }
 
@@ -94,4 +97,39 @@ test "two arms swap rods if that saves a counterweight" {
       """
   )
   expect rods_in(top) == ["even", "odd"] and top.counterweight is none
+}
+
+// This records a limit of the search, and should change if that's ever lifted. See NOTES.md.
+test "a mobile is missed if it needs a drilling that none of the three styles picks" {
+  wanted = plan_file.read("""
+    piece a: 63.6 g, 57 mm
+    piece b: 52.8 g, 65 mm
+    piece c: 44.9 g, 87 mm
+    piece d: 52.8 g, 95 mm
+    piece e: 25.2 g, 14 mm
+    rod short: 106 mm, 12.6 g
+    rod middle: 197 mm, 26.8 g
+    rod long: 219 mm, 21.4 g
+    end margin: 7 mm
+    hole spacing: 22 mm
+    clearance: 7 mm
+    max counterweight: 1 g
+    arm top: left, right
+    arm left: a, b
+    arm right: c, d, e
+    """)
+  by_hand = [drilled(0, 49, [15, 89]), drilled(1, 94, [16, 117, 180]), drilled(2, 117, [8, 212])]
+  top = workshop.assemble(wanted, 2, by_hand)
+  expect checks.is_sound(:arm(top), wanted.limits) and checks.follows_plan(top, wanted)
+  expect design(wanted) fails NoDesign.no_fit(_)
+}
+
+// `assemble` only reads the rod and the drilling.
+fn drilled(rod: Size, pivot: Int, holes: [Int]) -> Drilled {
+  Drilled {
+    rod,
+    style: :tight,
+    drilling: Drilling { pivot, holes },
+    load: Load { weight: 0, sweeps: [] },
+  }
 }

@@ -194,3 +194,23 @@ test "a real plan is refused just when no choice of rods and styles would make i
     expect is_refused(project) == not project.can_be_made(in_each_style)
   }
 }
+
+test "a mobile that has been made before is found again from its rods" {
+  slack = each(3, 10, 30, 100)
+  var found = 0
+  for seed in 0..1_000 {
+    project = Project.known_to_fit(seed, slack) else continue
+    project.build_from(drilling_list(project.plan_file()))
+    found += 1
+  }
+
+  expect found > 200
+}
+
+// Five times as many seeds as the tests above try turned up just these two misses. See NOTES.md.
+test "the search is known to miss these random plans" {
+  toy = Project(4_886, :toy)
+  expect is_refused(toy) and toy.can_be_made(rod => rod.outcomes())
+  real = Project.known_to_fit(3_510, slack: 10) else panic("this seed gives a mobile")
+  expect is_refused(real) and not real.can_be_made(in_each_style)
+}

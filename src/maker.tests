@@ -3,7 +3,7 @@
 import random
 import ./mobile { Limits, Rod }
 import ./row { Load }
-import ./small_rods { SmallRod }
+import ./small_rods { SmallRod, cut_to_fit }
 
 // Weights are in milligrams. A piece's `size` is its width, and a rod's is its length.
 data Wood { weight: Int, size: Int }
@@ -182,12 +182,16 @@ fn Project.on_rod(self, name: Str, loads: [Load]) -> SmallRod {
   SmallRod {
     rod: Rod { name, weight: @rods[name].weight, length: @rods[name].size },
     loads,
-    limits: Limits {
-      end_margin: @margin,
-      hole_spacing: @spacing,
-      clearance: @clearance,
-      max_counterweight: @max_counterweight,
-    },
+    limits: @limits(),
+  }
+}
+
+fn Project.limits(self) -> Limits {
+  Limits {
+    end_margin: @margin,
+    hole_spacing: @spacing,
+    clearance: @clearance,
+    max_counterweight: @max_counterweight,
   }
 }
 
@@ -232,6 +236,29 @@ fn Project.ways(self, name: Str, outcomes: fn(SmallRod) -> List<Load>) -> List<W
   }
 
   found.keys()
+}
+
+// A project whose rods are just those of a mobile that the maker has already made. Returns none if
+// some arm wouldn't balance on any of the rods that were tried.
+pub fn Project.known_to_fit(seed: Int, slack: Int) -> Project? {
+  var project = Project(seed, :real), rng = random.new(u64(seed))
+  project.rods = Map()
+  project.top_rod = none
+  _ = try project.cut_rods("arm0", slack, edit rng)
+  project
+}
+
+fn Project.cut_rods(edit self, name: Str, slack: Int, edit rng: random.Rng) -> Load? {
+  if @pieces.get(name) is some(piece) { return Load { weight: piece.weight, sweeps: [piece.size] } }
+  var loads = List<Load>()
+  for part in copy @arms[name] { loads.push(try @cut_rods(part, slack, edit rng)) }
+  for _ in 0..200 {
+    (rod, load) = cut_to_fit(loads, @limits(), slack, edit rng) else continue
+    @rods["rod{@rods.size}"] = Wood { weight: rod.weight, size: rod.length }
+    return load
+  }
+
+  none
 }
 
 pub fn Project.build_from(self, list: Str) {

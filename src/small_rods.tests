@@ -201,3 +201,28 @@ pub fn SmallRod.outcome(self, pivot: Int, holes: [Int], extra: Int) -> Load {
 
   Load { weight: @rod.weight + extra + @loads.sum(load => load.weight), sweeps }
 }
+
+// Marks holes for the loads, with up to `slack` to spare beside each, and cuts a rod to suit them.
+// Returns it and what it amounts to, if a rod of up to 30 g would balance exactly.
+pub fn cut_to_fit(loads: [Load], limits: Limits, slack: Int, edit rng: random.Rng) -> (Rod, Load)? {
+  var small = SmallRod { rod: Rod { name: "rod", weight: 10, length: 1 }, loads, limits }
+  var holes = List<Int>()
+  for next in 0..loads.size {
+    holes.push(holes.last() else limits.end_margin)
+    while not small.has_room(holes) { holes[next] += 1 }
+    holes[next] += rng.below(slack + 1)
+  }
+
+  small.rod.length = holes[holes.size - 1] + max(limits.end_margin, 1) + rng.below(slack + 1)
+  for pivot in small.marks() {
+    // Each hundredth of a gram in the rod adds this much to the tilt.
+    step = 5 * small.rod.length - 10 * pivot
+    small.rod.weight = 10
+    tilt = small.tilt(pivot, holes)
+    if step == 0 or tilt % step != 0 or not (0 <= -tilt / step < 3_000) { continue }
+    small.rod.weight = 10 * (1 - tilt / step)
+    if small.allows(pivot, holes) { return (small.rod, small.outcome(pivot, holes, 0)) }
+  }
+
+  none
+}
