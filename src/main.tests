@@ -1,4 +1,5 @@
 // These tests run the real main on a simulated machine.
+import random
 import server/scenarios { CommandResult, run_command, start_command }
 import ./drilling { Style }
 import ./effort { Effort }
@@ -192,6 +193,34 @@ test "a real plan is refused just when no choice of rods and styles would make i
   for seed in 0..1_000 {
     project = Project(seed, :real)
     expect is_refused(project) == not project.can_be_made(in_each_style)
+  }
+}
+
+test "an untidy plan that chooses its own rods gets the mobile that was meant" {
+  var made = 0
+  for seed in 0..500 {
+    var project = Project(seed, :real), rng = random.new(u64(seed + 1_000_000))
+    project.choose_rods(edit rng)
+    list = drilling_list(project.untidy_plan_file(edit rng)) catch NoDesign.no_fit(_) {
+      expect not project.can_be_made(in_each_style)
+      continue
+    }
+
+    project.build_from(list)
+    made += 1
+  }
+
+  expect made > 200
+}
+
+test "a line that's typed twice is always pointed out" {
+  for seed in 0..100 {
+    text = Project(seed, :real).plan_file()
+    lines = text.lines()
+    for line in lines {
+      expect drilling_list(text + line) fails Mistake { line: some(at), .. }
+        and at == lines.size + 1
+    }
   }
 }
 

@@ -12,7 +12,7 @@ pub type Project {
   pieces: Map<Text, Wood> = Map(),
   rods: Map<Text, Wood> = Map(),
   arms: Map<Text, List<Text>> = Map(),
-  top_rod: Text? = none,
+  chosen_rods: Map<Text, Text> = Map(),
   margin: Int,
   spacing: Int,
   clearance: Int,
@@ -56,7 +56,7 @@ pub fn Project.new(seed: Int, kind: Kind) -> Project {
     project.rods["rod{rod}"] = Wood { weight, size: kind.shortest + rng.below(kind.lengths) }
   }
 
-  if rng.below(4) == 0 { project.top_rod = "rod0" }
+  if rng.below(4) == 0 { project.chosen_rods["arm0"] = "rod0" }
   for spare in 0..rng.below(3) {
     project.pieces["spare{spare}"] = Wood { weight: unit, size: 9 }
   }
@@ -78,11 +78,48 @@ pub fn Project.plan_file(self) -> Text {
   }
 
   for name, parts in @arms {
-    on = if name == "arm0" and @top_rod is some(rod) { " on {rod}" } else { "" }
+    on = if @chosen_rods.get(name) is some(rod) { " on {rod}" } else { "" }
     text.add("arm {name}{on}: {parts.join(", ")}\n")
   }
 
   text
+}
+
+// Chooses the rod for about half of the arms.
+pub fn Project.choose_rods(edit self, edit rng: random.Rng) {
+  var rods = @rods.keys()
+  rng.shuffle(edit rods)
+  @chosen_rods = Map()
+  for at, arm in @arms.keys() {
+    if rng.below(2) == 0 { @chosen_rods[arm] = rods[at] }
+  }
+}
+
+// The same plan as a careless typist would write it. The pieces and the rods keep their order and
+// their spelling, which the list repeats.
+pub fn Project.untidy_plan_file(self, edit rng: random.Rng) -> Text {
+  var lines = List<Text>(), others = List<Text>()
+  for line in @plan_file().lines() {
+    (head, some(values)) = line.cut(':') else panic("a line has a colon")
+    var words = head.words().list().map(word => "{word}")
+    is_wood = words[0] is "piece" | "rod"
+    for at, edit word in words {
+      if at != 1 and rng.below(2) == 0 { word = word.upper_ascii() }
+    }
+
+    var items = values.split(',').list().map(item => "{item}")
+    if is_wood { rng.shuffle(edit items) }
+    for edit item in items {
+      if rng.below(2) == 0 { item = item.upper_ascii().replace(" ", "") }
+    }
+
+    ending = ["\n", "\r\n", " # piece x: 1 g, 1 mm\n", "\n\t\n"][rng.below(4)]
+    untidy = " {words.join(" \t")} :{items.join(",")}{ending}"
+    if is_wood { lines.push(untidy) } else { others.push(untidy) }
+  }
+
+  for line in others { lines.insert(rng.below(lines.size + 1), line) }
+  lines.join("")
 }
 
 // One numbered section of the list.
@@ -228,7 +265,7 @@ fn Project.ways(self, name: Str, outcomes: fn(SmallRod) -> List<Load>) -> List<W
     for rod, _ in @rods {
       rods = (row.flat_map(way => way.rods) + [rod]).sorted()
       if Set.of(rods).size < rods.size { continue }
-      if @top_rod is some(chosen) and (rod == chosen) != (name == "arm0") { continue }
+      if @chosen_rods.any((arm, chosen) => (rod == chosen) != (name == arm)) { continue }
       for load in outcomes(@on_rod(rod, row.map(way => way.load))) { found.add(Way { rods, load }) }
 
       if name == "arm0" and not found.is_empty() { return found.keys() }
@@ -243,7 +280,7 @@ fn Project.ways(self, name: Str, outcomes: fn(SmallRod) -> List<Load>) -> List<W
 pub fn Project.known_to_fit(seed: Int, slack: Int) -> Project? {
   var project = Project(seed, :real), rng = random.new(u64(seed))
   project.rods = Map()
-  project.top_rod = none
+  project.chosen_rods = Map()
   _ = try project.cut_rods("arm0", slack, edit rng)
   project
 }
@@ -264,7 +301,7 @@ fn Project.cut_rods(edit self, name: Str, slack: Int, edit rng: random.Rng) -> L
 pub fn Project.build_from(self, list: Str) {
   made = read_list(list)
   expect Set.of(made.map((_, arm) => arm.rod)).size == @arms.size
-  if @top_rod is some(rod) { expect made["arm0"].rod == rod }
+  for arm, rod in @chosen_rods { expect made[arm].rod == rod }
   (weight, shadows) = @hang("arm0", made)
   width = shadows.map(it => it.to).max() else panic("the top rod casts a shadow")
 
