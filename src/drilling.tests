@@ -108,3 +108,23 @@ test "a row of a hundred pieces is solved" {
   expect drilled(10_000, 500_100, List.filled_by(100, at => 10_000 + 100 * (at * 389 % 800)))
     is not none
 }
+
+test "a search that's short of effort gives up, and never settles for a counterweight" {
+  var finished = 0, gave_up = 0
+  for seed in 0..1_000 {
+    small = small_rod(seed, :tenths)
+    if not small.has_exact() { continue }
+    for steps_left in 0..3_000 by 50 {
+      var effort = Effort { steps_left }
+      found = drill(Row(small.loads, small.limits), small.rod, :tight, edit effort) catch _ {
+        gave_up += 1
+        continue
+      }
+
+      expect found is some(drilling) and drilling.counterweight is none
+      finished += 1
+    }
+  }
+
+  expect finished > 1_000 and gave_up > 1_000
+}

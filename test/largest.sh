@@ -39,3 +39,14 @@ piece b: 70000 g, 5000 mm
 rod r: 10000 mm, 100000 g
 arm top: a, b
 PLAN
+
+# A search that would take far too long stops by itself, says so, and lists nothing.
+code=0
+"$PROGRAM" > list 2> err <<PLAN || code=$?
+piece a: 99999.99 g, 40 mm
+piece b: 77777.73 g, 40 mm
+rod r: 9999 mm, 33333.37 g
+arm top: a, b
+PLAN
+[ "$code" = 1 ] && [ ! -s list ] && grep -qF 'gave up on arm `top`' err \
+  || { echo "expected it to give up, but it exited with $code: $(cat err)"; exit 1; }

@@ -32,3 +32,9 @@ expect_text err 'no such file or folder'
 
 expect_exit 0 "$PROGRAM" --help
 expect_text out usage
+
+# A full disk loses the list.
+code=0
+"$PROGRAM" plan.txt > /dev/full 2> err || code=$?
+[ "$code" = 3 ] || { echo "expected exit code 3 for lost output, but got $code"; exit 1; }
+expect_text err 'the output is incomplete'
