@@ -1,7 +1,7 @@
 // Chooses among the drillings that balance a rod, by searching ever wider windows around the marks
 // that would be best.
 import ./effort { Effort, OutOfEffort }
-import ./lever { Drilling, Lever, Span, Window }
+import ./lever { Drilling, Lever, Span, Window, has_exact }
 import ./measures { Weight }
 import ./mobile { Rod }
 import ./row { Row }
@@ -23,6 +23,10 @@ const counterweight_steps = [500, 50, 5]
 // Uses a counterweight only if the rod can't balance without one, and returns none only if it can't
 // balance with one either.
 pub fn drill(row: Row, rod: Rod, style: Style, edit effort: Effort) -> Drilling? {
+  claim if succeeds and has_exact(row, rod) {
+    result is some(found) and found.counterweight is none
+  }
+
   if rod.length < row.least_length() { return none }
   best(lever_for(row, rod, none, edit effort), style, edit effort)
     else with_counterweight(row, rod, style, edit effort)
@@ -79,6 +83,11 @@ fn lever_for(row: Row, rod: Rod, counterweight: Weight?, edit effort: Effort) ->
 }
 
 fn best(lever: Lever, style: Style, edit effort: Effort) -> Drilling? {
+  claim if succeeds and result is some(found) { found.counterweight?.weight == lever.counterweight }
+  claim every pivot: Int, marks: List<Int> {
+    if succeeds and lever.is_solved_by(pivot, marks) { result is not none }
+  }
+
   whole_rod = lever.whole_rod()
 
   // Where nothing balances, one search usually shows that, and saves trying every window.
@@ -101,11 +110,26 @@ fn best(lever: Lever, style: Style, edit effort: Effort) -> Drilling? {
 // pivots take turns, with more steps in each round. The first few get most, since on a long row
 // any pivot will do, but each one takes many steps.
 fn search_each_pivot(lever: Lever, edit effort: Effort) -> Drilling? {
+  claim if succeeds and result is some(found) { found.counterweight?.weight == lever.counterweight }
+  claim every pivot: Int, marks: List<Int> {
+    if succeeds and lever.is_solved_by(pivot, marks) { result is not none }
+  }
+
   var window = lever.whole_rod(), steps = steps_for_a_window
   var pivots = List.filled_by(window.pivot.size(), n => window.pivot.nth_from_middle(n))
+  prove every wanted: Int, marks: List<Int> {
+    if lever.is_solved_by(wanted, marks) { pivots.get(window.pivot.rank_of(wanted)) == wanted }
+  }
+
   while not pivots.is_empty() {
     var unfinished = List<Int>()
     for rank, pivot in pivots {
+      invariant every wanted: Int, marks: List<Int> {
+        if lever.is_solved_by(wanted, marks) {
+          unfinished.has(wanted) or pivots[rank..].has(wanted)
+        }
+      }
+
       window.pivot = Span { low: pivot, high: pivot }
       match attempt(lever, window, steps / (rank + 1), edit effort) {
         :found(drilling) => return drilling
@@ -124,6 +148,11 @@ fn search_each_pivot(lever: Lever, edit effort: Effort) -> Drilling? {
 type Attempt = found(Drilling) | nothing | unfinished
 
 fn attempt(lever: Lever, window: Window, steps: Int, edit effort: Effort) -> Attempt {
+  claim if succeeds and result is :found(it) { it.counterweight?.weight == lever.counterweight }
+  claim every pivot: Int, marks: List<Int> {
+    if succeeds and lever.is_solved_in(window, pivot, marks) { result is not :nothing }
+  }
+
   allowed = min(steps, effort.steps_left)
   var allowance = Effort { steps_left: allowed }
   outcome: Attempt = {

@@ -10,10 +10,41 @@ pub type Row {
   pub readonly limits: Limits,
   distances: List<List<Int>>,
 }
+  claim @weights.size > 0 and every weight in @weights { weight > 0 }
+  claim @distances.size == @weights.size
+  claim every right, to_right in @distances { to_right.size == right + 1 }
+
+// The first holes are the loads', and are at least as far apart as the row says.
+pub spec fn Row.allows(self, holes: [Int]) -> Bool {
+  holes.size >= @weights.size and every right in 0..@weights.size {
+    every left in 0..=right { holes[right] - holes[left] >= @distances[right][left] }
+  }
+}
+
+// Every two loads keep the hole spacing, and the clearance on each level that they share.
+pub spec fn have_room(loads: [Load], limits: Limits, holes: [Int]) -> Bool {
+  holes.size == loads.size and every right in 0..loads.size {
+    every left in 0..right {
+      is_far_enough(holes[right] - holes[left], loads[left], loads[right], limits)
+    }
+  }
+}
+
+pub spec fn is_far_enough(distance: Int, left: Load, right: Load, limits: Limits) -> Bool {
+  distance >= limits.hole_spacing and every level in 0..min(left.sweeps.size, right.sweeps.size) {
+    2 * (distance - limits.clearance) >= left.sweeps[level] + right.sweeps[level]
+  }
+}
 
 // The loads are in order from left to right.
 pub fn Row.new(loads: [Load], limits: Limits) -> Row {
-  require not loads.is_empty()
+  require not loads.is_empty(), loads.all(load => load.weight > 0)
+  claim result.weights == loads.map(load => load.weight) and result.limits == limits
+
+  // The row asks for no more room than the loads need.
+  claim every holes: List<Int> {
+    if have_room(loads, limits, holes) { result.allows(holes) }
+  }
 
   var distances = List<List<Int>>()
   for right, load in loads {
