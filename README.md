@@ -64,10 +64,13 @@ no list is written for a mobile that fails the check, and that in one that passe
 
 src/rules.stet says this precisely.
 
+**Proved of the search.** A rod only gets a counterweight if no holes would balance it without one,
+with the same things hanging from it.
+
 **Only tested:**
 
 - That the plan is read correctly, and that the printed numbers are the checked ones. The tests build
   hundreds of random mobiles from their printed lists.
-- That a rod gets a counterweight only if no drilling of it is exact, and is turned down only if none
-  works. The tests compare this with trying every drilling, on small rods.
+- That a counterweight is the lightest that works, and that a rod is turned down only if none
+  does. The tests compare this with trying every drilling, on small rods.
 - Choosing the rods, and finding a mobile at all.

@@ -38,6 +38,9 @@ fn steps_to_fit(plan: Plan) -> Int { 1_000_000_000 + 20_000_000 * plan.arms.size
 pub fn design(plan: Plan) -> Arm {
   claim if succeeds { rules.are_kept(:arm(result), plan.limits) }
   claim if succeeds { rules.is_as_planned(result, plan) }
+  claim if succeeds {
+    rules.has_no_needless_counterweight(:arm(result), plan.limits)
+  }
 
   if plan.rods.size < plan.arms.size { fail NoDesign.too_few_rods(plan.arms.size, plan.rods.size) }
 

@@ -1,7 +1,5 @@
-import ./lever { Drilling }
+import ./mobile { Hanger }
 import ./plan as plan_file
-import ./row { Load }
-import ./workshop { Drilled }
 
 fn designed(text: Str) -> Arm { design(plan_file.read(text)) }
 
@@ -118,18 +116,22 @@ test "a mobile is missed if it needs a drilling that none of the three styles pi
     arm left: a, b
     arm right: c, d, e
     """)
-  by_hand = [drilled(0, 49, [15, 89]), drilled(1, 94, [16, 117, 180]), drilled(2, 117, [8, 212])]
-  top = workshop.assemble(wanted, 2, by_hand)
+  left = by_hand(wanted, 0, 49, [15, 89], [])
+  right = by_hand(wanted, 1, 94, [16, 117, 180], [])
+  top = by_hand(wanted, 2, 117, [8, 212], [left, right])
   expect checks.is_sound(:arm(top), wanted.limits) and checks.follows_plan(top, wanted)
   expect design(wanted) fails NoDesign.no_fit(_)
 }
 
-// `assemble` only reads the rod and the drilling.
-fn drilled(rod: Size, pivot: Int, holes: [Int]) -> Drilled {
-  Drilled {
-    rod,
-    style: :tight,
-    drilling: Drilling { pivot, holes },
-    load: Load { weight: 0, sweeps: [] },
-  }
+// Puts one of the plan's arms on the rod in the same position.
+fn by_hand(wanted: Plan, arm: Size, pivot: Int, holes: [Int], below: [Arm]) -> Arm {
+  hangers = List.filled_by(holes.size, at => Hanger {
+    hole: holes[at],
+    part: match wanted.arms[arm].parts[at] {
+      :piece(piece) => :piece(piece)
+      :arm(lower) => :arm(below[lower])
+    },
+  })
+
+  Arm { name: wanted.arms[arm].name, rod: wanted.rods[arm], pivot, hangers }
 }

@@ -7,7 +7,7 @@
 import ./drilling { Style }
 import ./effort { OutOfEffort }
 import ./row { Load }
-import ./workshop { Drilled, Job, Workshop }
+import ./workshop { Drilled, Job, Workshop, is_up_to_date }
 
 // An arm that none of the rods that were left for it would suit.
 pub data Stuck { arm: Text, least_length: Int, longest_rod: Int }
@@ -25,6 +25,9 @@ type Search {
 
 // The plan has to have a rod for each arm.
 pub fn fit(edit shop: Workshop) -> List<Drilled> {
+  claim shop.plan == old shop.plan
+  claim if succeeds { is_up_to_date(shop.plan, result) }
+
   var search = Search {}, detours = 0
   loop {
     search.has_skipped_a_detour = false
@@ -45,6 +48,12 @@ pub fn fit(edit shop: Workshop) -> List<Drilled> {
 
 // Drills the arms that remain. If it can't, it leaves `done` as it was.
 fn Search.finish(edit self, edit shop: Workshop, detours: Int) -> Bool {
+  proved require is_up_to_date(shop.plan, @done)
+  claim shop.plan == old shop.plan
+  claim if succeeds {
+    is_up_to_date(shop.plan, @done) and (result or @done == old @done)
+  }
+
   arm = @done.size
   if arm == shop.plan.arms.size { return true }
 

@@ -141,7 +141,6 @@ pub fn Lever.new(row: Row, rod: Rod, counterweight: Weight? = none) -> Lever {
     .sorted_by(load => weights.sum(other => other.gcd(weights[load])))
   var turns = List<Turn>(), divisor = 0
   prove every load in order { 0 <= load < weights.size }
-  prove every weight in weights { weight > 0 }
   for at, load in reverse order {
     invariant turns.size == order.size - at
     invariant every i, turn in turns {

@@ -13,7 +13,12 @@ import ./sheet
 // No drilling list is written for a mobile that breaks a rule.
 claim before sheet.write(wanted, top) { rules.are_kept(:arm(top), wanted.limits) }
 
-// Nor is one written for any mobile but the one in the plan that was read.
+// Nor for one that has a counterweight on a rod that could do without.
+claim before sheet.write(wanted, top) {
+  rules.has_no_needless_counterweight(:arm(top), wanted.limits)
+}
+
+// Nor for any mobile but the one in the plan that was read.
 claim before sheet.write(wanted, top) {
   last plan.read returned wanted and rules.is_as_planned(top, wanted)
 }

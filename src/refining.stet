@@ -1,12 +1,15 @@
 // Improves a mobile that already fits. Each change is kept only if every arm above it still fits.
 import ./drilling { Style }
 import ./effort { Effort, OutOfEffort }
-import ./workshop { Drilled, Workshop }
+import ./workshop { Drilled, Workshop, is_job_for, is_up_to_date, is_well_drilled }
 
 const steps_for_each_pass = 500_000_000
 
 // The mobile is sound after every change, so running out of effort only ends the improvements.
 pub fn refine(edit shop: Workshop, edit done: List<Drilled>) {
+  proved require is_up_to_date(shop.plan, done)
+  claim is_up_to_date(old shop.plan, done)
+
   shop.effort = Effort { steps_left: steps_for_each_pass }
   shed_counterweights(edit shop, edit done) catch OutOfEffort {} {}
 
@@ -16,6 +19,9 @@ pub fn refine(edit shop: Workshop, edit done: List<Drilled>) {
 
 // Another rod may balance exactly where this one doesn't, or have a weight that lets an arm above.
 fn shed_counterweights(edit shop: Workshop, edit done: List<Drilled>) {
+  proved require is_up_to_date(shop.plan, done)
+  claim shop.plan == old shop.plan and is_up_to_date(shop.plan, done)
+
   loop {
     before = counterweights(done)
     for arm in 0..done.size {
@@ -29,6 +35,10 @@ fn shed_counterweights(edit shop: Workshop, edit done: List<Drilled>) {
 
 // Tries each rod that the plan doesn't reserve. If another arm has it, the two arms swap.
 fn with_better_rod(edit shop: Workshop, done: [Drilled], arm: Size) -> List<Drilled>? {
+  proved require is_up_to_date(shop.plan, done)
+  claim shop.plan == old shop.plan
+  claim if succeeds and result is some(after) { is_up_to_date(shop.plan, after) }
+
   if shop.plan.arms[arm].rod is not none { return none }
   var rods = shop.rods_for(arm, done)
   for other in 0..arm {
@@ -50,6 +60,9 @@ fn with_better_rod(edit shop: Workshop, done: [Drilled], arm: Size) -> List<Dril
 
 // Moves each arm's holes out toward its ends, unless that takes another counterweight.
 fn spread_out(edit shop: Workshop, edit done: List<Drilled>) {
+  proved require is_up_to_date(shop.plan, done)
+  claim shop.plan == old shop.plan and is_up_to_date(shop.plan, done)
+
   for arm in reverse 0..done.size {
     for style in [Style.spread, Style.centered] {
       changed = redrill(edit shop, done, [Change { arm, rod: done[arm].rod, style }]) else continue
@@ -69,9 +82,22 @@ type Change { arm: Size, rod: Size, style: Style }
 
 // Drills the changed arms again, and all those above them.
 fn redrill(edit shop: Workshop, before: [Drilled], changes: [Change]) -> List<Drilled>? {
+  proved require is_up_to_date(shop.plan, before)
+  claim shop.plan == old shop.plan
+  claim if succeeds and result is some(after) { is_up_to_date(shop.plan, after) }
+
   shop.effort.spend(before.sum(arm => 50 + arm.load.sweeps.size))
   var done = copy before, is_redone = List.filled(before.size, false)
   for arm, drilled in before {
+    invariant every other in 0..before.size {
+      (other < arm and is_redone[other]) or done[other] == before[other]
+    }
+
+    invariant every other in 0..arm {
+      is_job_for(done[other].job, shop.plan, other, done)
+        and is_well_drilled(done[other], shop.plan)
+    }
+
     change = changes.first_where(it => it.arm == arm)
     is_redone[arm] = change is not none
       or shop.plan.arms[arm].parts.any(part => part is :arm(lower) and is_redone[lower])

@@ -1,5 +1,5 @@
 // What it means for a mobile to be right. Nothing here runs: the checks are proved against it.
-import ./mobile { Arm, Hanger, Limits, Part }
+import ./mobile { Arm, Counterweight, Hanger, Limits, Part }
 import ./plan { Plan, PlannedPart }
 
 // The mobile is the plan's top arm, no arm is left out, and no arm or rod appears twice.
@@ -81,6 +81,30 @@ pub spec fn counterweight_is_allowed(arm: Arm, limits: Limits) -> Bool {
   }
 }
 
+// No rod in the part has a counterweight that it could do without.
+pub spec fn has_no_needless_counterweight(part: Part, limits: Limits) -> Bool {
+  match part {
+    :piece(_) => true
+    :arm(arm) => (arm.counterweight is none or needs_a_counterweight(arm, limits))
+      and every hanger in arm.hangers { has_no_needless_counterweight(hanger.part, limits) }
+  }
+}
+
+// No other holes would balance this rod, with the same things hanging from it in the same order.
+pub spec fn needs_a_counterweight(arm: Arm, limits: Limits) -> Bool {
+  every other: Arm { not is_exact_redrilling(other, arm, limits) }
+}
+
+pub spec fn is_exact_redrilling(other: Arm, arm: Arm, limits: Limits) -> Bool {
+  other.rod == arm.rod
+    and other.hangers.size == arm.hangers.size
+    and (every at, hanger in other.hangers { hanger.part == arm.hangers[at].part })
+    and other.counterweight is none
+    and hangs_level(other)
+    and holes_are_allowed(other, limits)
+    and branches_stay_apart(other, limits)
+}
+
 spec fn is_inside_margins(mark: Int, arm: Arm, limits: Limits) -> Bool {
   mark >= limits.end_margin and arm.rod.length - mark >= limits.end_margin
 }
@@ -155,4 +179,10 @@ pub proof fn every_arm_hangs_level(top: Arm, limits: Limits) {
   } by {
     if hanger.part is :arm(lower) { every_arm_hangs_level(lower, limits) }
   }
+}
+
+// The rule can be broken: a rod that was fine without a counterweight may never have one.
+pub proof fn a_sound_rod_needs_no_counterweight(arm: Arm, extra: Counterweight, limits: Limits) {
+  require are_kept(:arm(arm), limits), arm.counterweight is none
+  claim not has_no_needless_counterweight(:arm(Arm { ..arm, counterweight: extra }), limits)
 }

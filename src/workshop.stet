@@ -1,22 +1,56 @@
 // Drills one arm of a plan at a time, given the arms below it.
+part proofs/workshop
+
 import ./drilling { Style }
 import ./effort { Effort }
-import ./lever { Drilling }
-import ./mobile { Arm, Hanger, Rod }
+import ./lever { Drilling, has_exact, is_exact }
+import ./mobile { Arm, Hanger, Limits, Part, Rod }
 import ./plan { Plan }
-import ./row { Load, Row }
+import ./row { Load, Row, have_room, is_far_enough }
+import ./rules { has_no_needless_counterweight }
 
-// One of the plan's arms on one of its rods. `load` is what it amounts to for the rod above.
-pub data Drilled { rod: Size, style: Style, drilling: Drilling, load: Load }
+// One of the plan's arms on one of its rods. `load` is what it amounts to for the rod above, and
+// `job` is what it was drilled for.
+pub data Drilled { rod: Size, style: Style, drilling: Drilling, load: Load, job: ProofOnly<Job> }
+
+// Each arm was drilled for what hangs from it now, and not for some earlier version of that.
+pub spec fn is_up_to_date(plan: Plan, done: [Drilled]) -> Bool {
+  every arm, drilled in done {
+    is_job_for(drilled.job, plan, arm, done) and is_well_drilled(drilled, plan)
+  }
+}
+
+pub spec fn is_job_for(job: Job, plan: Plan, arm: Int, done: [Drilled]) -> Bool {
+  plan.arms.get(arm) is some(planned)
+    and job.row.limits == plan.limits
+    and job.loads.size == planned.parts.size
+    and every at, load in job.loads {
+      match planned.parts[at] {
+        :piece(piece) => load.weight == piece.weight and load.sweeps == [piece.width]
+        :arm(lower) => lower < arm and lower < done.size and load == done[lower].load
+      }
+    }
+}
+
+pub spec fn is_well_drilled(drilled: Drilled, plan: Plan) -> Bool {
+  plan.rods.get(drilled.rod) is some(rod)
+    and (drilled.drilling.counterweight is none or not has_exact(drilled.job.row, rod))
+    and is_combined(drilled.load, drilled.job.loads, rod, drilled.drilling)
+}
 
 // Wherever a method takes `done`, that has the plan's first arms, including all below `arm`.
 pub type Workshop {
-  pub plan: read Plan,
+  pub readonly plan: read Plan,
   pub effort: Effort,
   shortest_first: List<Size>,
   // A search that turns back meets the same row on the same rod many times.
   known: Map<(Row, Size, Style), Drilling?> = Map(),
 }
+  claim every key, found in @known {
+    if found?.counterweight is not none {
+      @plan.rods.get(key.1) is some(rod) and not has_exact(key.0, rod)
+    }
+  }
 
 pub fn Workshop.new(plan: Plan, effort: Effort) -> Workshop {
   shortest_first = List<Size>
@@ -42,6 +76,8 @@ pub fn Workshop.rods_for(edit self, arm: Size, done: [Drilled]) -> List<Size> {
 
 // Works out the room that an arm's parts need, for any number of calls of `drill`.
 pub fn Workshop.prepare(edit self, arm: Size, done: [Drilled]) -> Job {
+  claim if succeeds and is_below(@plan, arm, done) { is_job_for(result, @plan, arm, done) }
+
   loads = @plan.arms[arm].parts.map(part => match part {
     :piece(piece) => Load { weight: piece.weight, sweeps: [piece.width] }
     :arm(lower) => done[lower].load
@@ -51,9 +87,25 @@ pub fn Workshop.prepare(edit self, arm: Size, done: [Drilled]) -> Job {
   Job { row: Row(loads, @plan.limits), loads }
 }
 
-pub data Job { loads: List<Load>, row: Row }
+pub type Job { loads: List<Load>, pub readonly row: Row }
+  claim @row.weights == @loads.map(load => load.weight)
+  claim every holes: List<Int> {
+    if have_room(@loads, @row.limits, holes) { @row.allows(holes) }
+  }
+
+// Any arm in `done` that hangs from this one comes before it.
+pub spec fn is_below(plan: Plan, arm: Int, done: [Drilled]) -> Bool {
+  done.size <= arm
+    or (plan.arms.get(arm) is some(planned) and every part in planned.parts {
+      if part is :arm(lower) { lower < arm }
+    })
+}
 
 pub fn Workshop.drill(edit self, job: Job, rod: Size, style: Style) -> Drilled? {
+  claim if succeeds and result is some(drilled) {
+    drilled.job == job and is_well_drilled(drilled, @plan)
+  }
+
   @effort.spend(1)
   if @plan.rods[rod].length < job.row.least_length() { return none }
 
@@ -64,10 +116,18 @@ pub fn Workshop.drill(edit self, job: Job, rod: Size, style: Style) -> Drilled? 
   }
 
   found = try @known[key]
-  Drilled { rod, style, load: combined_load(job.loads, @plan.rods[rod], found), drilling: found }
+  Drilled {
+    rod,
+    style,
+    load: combined_load(job.loads, @plan.rods[rod], found),
+    drilling: found,
+    job: proof_only(job),
+  }
 }
 
 fn combined_load(loads: [Load], rod: Rod, found: Drilling) -> Load {
+  claim is_combined(result, loads, rod, found)
+
   var sweeps: List<Int> = [2 * max(found.pivot, rod.length - found.pivot)]
   for at, load in loads {
     orbit = 2 * (found.holes[at] - found.pivot).abs()
@@ -81,9 +141,20 @@ fn combined_load(loads: [Load], rod: Rod, found: Drilling) -> Load {
 
 // Builds one of the plan's arms, with all that hangs from it.
 pub fn assemble(plan: Plan, arm: Size, done: [Drilled]) -> Arm {
+  claim if is_up_to_date(plan, done) { arm < done.size and describes(done[arm].load, :arm(result)) }
+  claim if is_up_to_date(plan, done) { has_no_needless_counterweight(:arm(result), plan.limits) }
+
   found = done[arm].drilling
   var hangers = List<Hanger>()
   for at, planned in plan.arms[arm].parts {
+    invariant hangers.size == at
+    invariant if is_up_to_date(plan, done) {
+      every i, hanger in hangers {
+        describes(done[arm].job.loads[i], hanger.part)
+          and has_no_needless_counterweight(hanger.part, plan.limits)
+      }
+    }
+
     hangers.push(Hanger {
       hole: found.holes[at],
       part: match planned {
@@ -93,11 +164,21 @@ pub fn assemble(plan: Plan, arm: Size, done: [Drilled]) -> Arm {
     })
   }
 
-  Arm {
+  made = Arm {
     name: plan.arms[arm].name,
     rod: plan.rods[done[arm].rod],
     pivot: found.pivot,
     hangers,
     counterweight: found.counterweight,
   }
+
+  prove if is_up_to_date(plan, done) {
+    describes(done[arm].load, :arm(made))
+      and (made.counterweight is none or rules.needs_a_counterweight(made, plan.limits))
+  } by {
+    combined_load_describes(made, done[arm].load, done[arm].job.loads, found)
+    search_was_enough(made, done[arm].job)
+  }
+
+  made
 }
