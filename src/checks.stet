@@ -12,6 +12,7 @@ pub fn follows_plan(top: Arm, plan: Plan) -> Bool {
   arms = top.bottom_up()
   names = Set.of(arms.map(arm => arm.name))
   names.size == arms.size
+    and Set.of(plan.arms.map(planned => planned.name)).size == plan.arms.size
     and Set.of(arms.map(arm => arm.rod.name)).size == arms.size
     and plan.arms.all(planned => names.has(planned.name))
 }

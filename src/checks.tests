@@ -144,6 +144,10 @@ test "an arm can't be left out or made twice, even if the plan was put together 
   upside_down.arms.reverse()
   expect not follows_plan(made("low", dowel("pine"), [:piece(wren)]), upside_down)
 
+  var namesakes = two_arms()
+  namesakes.arms.insert(1, PlannedArm { name: "low", rod: none, parts: [:piece(emu)] })
+  expect not follows_plan(made("top", dowel("oak"), [low(), :piece(emu)]), namesakes)
+
   var doubled = two_arms()
   doubled.arms[1].parts = [:arm(0), :arm(0)]
   expect not follows_plan(made("top", dowel("oak"), [low(), low(dowel("ash"))]), doubled)

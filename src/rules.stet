@@ -1,5 +1,5 @@
 // What it means for a mobile to be right. Nothing here runs: the checks are proved against it.
-import ./mobile { Arm, Counterweight, Hanger, Limits, Part }
+import ./mobile { Arm, Counterweight, Hanger, Limits, Part, Piece }
 import ./plan { Plan, PlannedPart }
 
 // The mobile is the plan's top arm, no arm is left out, and no arm or rod appears twice.
@@ -7,8 +7,9 @@ pub spec fn is_as_planned(top: Arm, plan: Plan) -> Bool {
   arms = arms_in(top)
   plan.arms.size > 0
     and is_made_from(:arm(top), :arm(plan.arms.size - 1), plan)
-    and every planned in plan.arms {
-      any arm in arms { arm.name == planned.name }
+    and every i, planned in plan.arms {
+      (any arm in arms { arm.name == planned.name })
+        and every j in 0..i { plan.arms[j].name != planned.name }
     }
     and every i, arm in arms {
       every j in 0..i {
@@ -185,4 +186,34 @@ pub proof fn every_arm_hangs_level(top: Arm, limits: Limits) {
 pub proof fn a_sound_rod_needs_no_counterweight(arm: Arm, extra: Counterweight, limits: Limits) {
   require are_kept(:arm(arm), limits), arm.counterweight is none
   claim not has_no_needless_counterweight(:arm(Arm { ..arm, counterweight: extra }), limits)
+}
+
+// The harm that rule 4 guards against: a carving that the plan hangs is left on the bench.
+pub proof fn no_piece_is_left_out(top: Arm, plan: Plan, position: Size, piece: Piece) {
+  require is_as_planned(top, plan)
+  require position < plan.arms.size, plan.arms[position].parts.has(:piece(piece))
+  claim any arm in arms_in(top) {
+    any hanger in arm.hangers { hanger.part == :piece(piece) }
+  }
+
+  every_arm_is_planned(top, plan.arms.size - 1, plan)
+}
+
+proof fn every_arm_is_planned(top: Arm, position: Size, plan: Plan) {
+  require is_made_from(:arm(top), :arm(position), plan)
+  claim every arm in arms_in(top) { is_planned(arm, plan) }
+
+  prove every at, hanger in top.hangers {
+    if hanger.part is :arm(lower) {
+      every arm in arms_in(lower) { is_planned(arm, plan) }
+    }
+  } by {
+    if hanger.part is :arm(lower) and plan.arms[position].parts[at] is :arm(below) {
+      every_arm_is_planned(lower, below, plan)
+    }
+  }
+}
+
+spec fn is_planned(arm: Arm, plan: Plan) -> Bool {
+  any position: Size { is_made_from(:arm(arm), :arm(position), plan) }
 }
