@@ -12,7 +12,7 @@
   though it's less than a string weighs.
 - **Must every mobile that can be made be found?** The spec only says "looking for". The search tries
   three drillings of each rod, so it refuses a plan that only fits with some other drilling of a lower
-  arm. That's rare, and the last test in src/design.tests has an example.
+  arm. The length that a refusal asks for is likewise the least that those drillings need.
 
 ## Rules that must always hold
 1. Every rod balances exactly, counting its own weight and any counterweight on the list.

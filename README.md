@@ -51,26 +51,45 @@ only just fits. It exits with 2 for a mistake in the plan, and with 3 if the out
 
 ## How sure it is
 
-**Checked on every run.** The search itself isn't proved, so its answer is checked. It's proved that
-no list is written for a mobile that fails the check, and that in one that passes:
+src/rules.stet states the rules precisely. The proofs start from the plan as it was read, and stop
+where the list's numbers are put into words. They treat a rod as a line and a piece as a circle, and
+know nothing of strings or heights. None of them says that a mobile will be found.
+
+**Checked on every run.** The search's answer is checked, and the program stops if it's wrong. It's
+proved that no list is written for a mobile that fails the check, and that in one that passes:
 
 - Every rod balances exactly, counting its own weight, its counterweight and all that hangs below it.
 - Pieces and rods on the same level stay the clearance apart, however the rods turn.
 - No hole is closer to an end or to another hole than you allow.
 - No counterweight is heavier, or closer to an end, than you allow.
-- It's the mobile in the plan, as that was read. Every arm is there once, with its pieces in order and
-  their weights and widths unchanged. Each rod is one of yours, the one that you chose if you did, and
+- It's the mobile in the plan. Every arm is there once, with just its planned parts in their order,
+  and no weight or size is changed. Each rod is one of yours, the one that you chose if you did, and
   none is used twice.
 
-src/rules.stet says this precisely.
+**Proved, with no check needed:**
 
-**Proved of the search.** A rod only gets a counterweight if no holes would balance it without one,
-with the same things hanging from it.
+- A rod only gets a counterweight if no holes that keep the rules would balance it without one, with
+  the same things hanging from it in the same order. Another rod, or other holes in a lower one, might
+  still have saved it.
+- The steps that the list is worded from have each arm once, from the bottom up, with its level and
+  the arm above it. An arm's rows have just its holes and its counterweight, at the checked marks and
+  with the checked weights. The two sides of each `Check` sum are equal.
+- If a list is printed, it's the text that was written for the checked mobile.
 
 **Only tested:**
 
-- That the plan is read correctly, and that the printed numbers are the checked ones. The tests build
-  hundreds of random mobiles from their printed lists.
-- That a counterweight is the lightest that works, and that a rod is turned down only if none
-  does. The tests compare this with trying every drilling, on small rods.
-- Choosing the rods, and finding a mobile at all.
+- Reading the plan, and pointing out its mistakes. The tests have examples of each mistake, and
+  hundreds of random plans that are typed untidily.
+- Wording the list and putting it together, including its heading, the terms of each `Check` sum and
+  what's left over. The tests build over a thousand random mobiles from their printed lists, and
+  compare every line with their own working.
+- That a counterweight is the lightest that works, and that a rod is turned down only if none does.
+  The tests compare this with trying every drilling, on small rods and in small finished mobiles,
+  with weights down to hundredths of a gram.
+- Finding a mobile at all. Random plans that are refused are searched again: small ones with every
+  rod and every drilling, and full-size ones with every rod and the search's three ways of drilling.
+  Other plans are taken from mobiles that are known to fit. These have up to four arms. Longer runs
+  found that it misses fewer than one in a thousand of those that can be made, and the tests keep
+  three such plans.
+- Choosing the shortest rods, swapping rods to save a counterweight, and spreading the holes. These
+  only have examples.
