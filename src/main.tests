@@ -135,7 +135,7 @@ test "a mobile that's built from the printed list keeps every rule" {
   expect made >= 621 and made - with_counterweight >= 292 and with_counterweight > 100
 }
 
-test "a finished toy has a counterweight only where it needs one, and the one that the model picks" {
+test "a finished toy has just the counterweights that the model picks" {
   var helped = 0
   for seed in 0..1_000 {
     project = Project(seed, :toy)
