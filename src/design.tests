@@ -135,3 +135,31 @@ fn by_hand(wanted: Plan, arm: Size, pivot: Int, holes: [Int], below: [Arm]) -> A
 
   Arm { name: wanted.arms[arm].name, rod: wanted.rods[arm], pivot, hangers }
 }
+
+// Whether these balance on a rod of about 700 mm takes too long to settle. On a rod of 600 mm they
+// need a counterweight, and on one of 900 mm they don't.
+fn matching_birds(arm: Str) -> Text {
+  tenths = [8, 7, 8, 7, 7, 7, 8, 7, 7, 7, 7, 8]
+  var text = ""
+  for at, tenth in tenths { text.add("piece bird {at}: 70.{tenth} g, 31 mm\n") }
+  text + "arm {arm}: {List.filled_by(tenths.size, at => "bird {at}").join(", ")}\n"
+}
+
+test "an arm that was put right isn't blamed when the search gives up on a later one" {
+  // The emu can only be lifted once `low` has been moved to the heavy rod.
+  text = matching_birds("row on dowel") + """
+    piece wren: 10 g, 40 mm
+    piece robin: 10 g, 40 mm
+    piece emu: 700 g, 40 mm
+    rod light: 200 mm, 5 g
+    rod heavy: 210 mm, 40 g
+    rod bar: 200 mm, 10 g
+    rod dowel: 700 mm, 35.3 g
+    rod beam: 1000 mm, 100 g
+    max counterweight: 0 g
+    arm low: wren, robin
+    arm middle on bar: emu, low
+    arm top on beam: middle, row
+    """
+  expect designed(text) fails NoDesign.gave_up("row")
+}
