@@ -1,4 +1,5 @@
 import ./effort { Effort }
+import ./maker { Project }
 import ./plan
 
 fn fit_within(steps_left: Int, text: Str) {
@@ -18,4 +19,27 @@ test "a search that's stuck says whether it tried every rod" {
   for n in 0..50 { text.add("rod r{n}: {100 + 2 * n} mm, 10 g\n") }
   expect fit_within(100_000_000, text) fails NoFit { tried_every_rod: true, .. }
   expect fit_within(20_000, text) fails NoFit { tried_every_rod: false, .. }
+}
+
+fn fits_within(steps_left: Int, text: Str) -> Bool {
+  fit_within(steps_left, text) catch _ { return false }
+  true
+}
+
+test "whatever was made on the way, the refusal names the arm that the search couldn't get past" {
+  // The effort runs out while the shorter row is drilled, and before the longer one is.
+  birds = List.filled_by(each(100, 200), at => "bird{at}")
+  var rest = "rod pole: 9000 mm, 900 g\nrod beam: 9999 mm, 999 g\n"
+  for at, bird in birds { rest.add("piece {bird}: {10 + at * 37 % 80}.1 g, 5 mm\n") }
+  rest.add("arm row on pole: {birds.join(", ")}\narm top on beam: arm0, row\n")
+
+  var made = 0
+  for seed in 0..500 {
+    lower = Project(seed, :real).plan_file()
+    if not fits_within(200_000, lower) { continue }
+    expect fit_within(500_000, lower + rest) fails GaveUp { arm: "row" }
+    made += 1
+  }
+
+  expect made > 100
 }
