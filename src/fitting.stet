@@ -14,7 +14,7 @@ pub data Stuck { arm: Text, least_length: Int, longest_rod: Int }
 
 pub data NoFit { closest: Stuck, tried_every_rod: Bool }
 
-// The effort ran out on this arm, before any arm had been stuck.
+// The effort ran out on this arm, which is the furthest that the search has reached.
 pub data GaveUp { arm: Text }
 
 type Search {
@@ -32,8 +32,12 @@ pub fn fit(edit shop: Workshop) -> List<Drilled> {
   loop {
     search.has_skipped_a_detour = false
     fits = search.finish(edit shop, detours) catch OutOfEffort {} {
-      (_, closest) = search.closest else fail GaveUp { arm: shop.plan.arms[search.done.size].name }
-      fail NoFit { closest, tried_every_rod: false }
+      arm = search.done.size
+      if search.closest is some((furthest, closest)) and furthest >= arm {
+        fail NoFit { closest, tried_every_rod: false }
+      }
+
+      fail GaveUp { arm: shop.plan.arms[arm].name }
     }
 
     if fits { return search.done }
