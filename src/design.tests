@@ -163,3 +163,35 @@ test "an arm that was put right isn't blamed when the search gives up on a later
     """
   expect designed(text) fails NoDesign.gave_up("row")
 }
+
+test "a rod that's too hard to settle doesn't stop a longer one from being tried" {
+  rods = "rod hard: 700 mm, 35.3 g\nrod long: 900 mm, 35.3 g\n"
+  expect designed(matching_birds("top") + rods).rod.name == "long"
+}
+
+test "a rod that's too hard to settle doesn't stop a longer one from saving a counterweight" {
+  rods = "rod short: 600 mm, 35.3 g\nrod hard: 700 mm, 35.3 g\nrod long: 900 mm, 35.3 g\n"
+  top = designed(matching_birds("top") + rods)
+  expect top.rod.name == "long" and top.counterweight is none
+}
+
+test "a rod that might only just balance doesn't stop a longer one from being tried" {
+  top = designed("""
+    piece a: 205.6 g, 106 mm
+    piece b: 42.2 g, 111 mm
+    piece c: 258.2 g, 107 mm
+    piece d: 350.4 g, 106 mm
+    piece e: 240.5 g, 105 mm
+    piece f: 82.7 g, 31 mm
+    piece g: 54.2 g, 61 mm
+    piece h: 279.1 g, 35 mm
+    rod x: 220 mm, 8.8 g
+    rod y: 200 mm, 8 g
+    rod hard: 550 mm, 22 g
+    rod long: 600 mm, 24 g
+    arm top: a, middle, b, c
+    arm middle on y: low, d
+    arm low on x: e, f, g, h
+    """)
+  expect top.rod.name == "long"
+}
