@@ -35,8 +35,10 @@
 - A rod has one counterweight at most, inside the end margins. Its mark can be a hole's, and then it
   goes on that string. It's the lightest multiple of 0.5 g that works, or failing that of 0.05 g, or
   of 0.005 g.
-- If the search can't tell whether a rod has an exact drilling, it gives up and says so, and doesn't
-  add a counterweight. That can happen with a dozen nearly equal pieces crowded on one rod.
+- A rod that takes too long to work out is passed over, and never gets a counterweight on a guess.
+  That can happen with a dozen nearly equal pieces crowded on it, or with just four things that it
+  can barely balance. If no other rod will do, the search says that it gave up.
+- A refusal names the furthest arm that the search reached.
 - The same plan always gets the same list.
 - Names ignore case and extra spaces, and can't contain `,`, `:` or `#`. An arm's name can't contain
   the word `on`, in any case. A piece and an arm can't share a name.

@@ -16,7 +16,7 @@ pub fn NoDesign.explain(self) -> Text {
       + "{arms.with_noun("arm", "arms")} and {rods.with_noun("rod", "rods")}"
     :no_fit(NoFit { closest, tried_every_rod: true }) => explain_stuck(closest)
     :no_fit(NoFit { closest, tried_every_rod: false }) =>
-      "{explain_stuck(closest)} (there were too many choices of rods to try them all)"
+      "{explain_stuck(closest)} (it would have taken too long to try every choice of rods)"
     :gave_up(arm) => "gave up on arm `{arm}` after a long search: "
       + "try a longer rod, fewer things on it, or weights with fewer decimals"
   }
@@ -33,7 +33,7 @@ fn explain_stuck(stuck: Stuck) -> Text {
 }
 
 // A billion steps are a second or two of work.
-fn steps_to_fit(plan: Plan) -> Int { 1_000_000_000 + 20_000_000 * plan.arms.size }
+fn steps_to_fit(plan: Plan) -> Int { 1_500_000_000 + 30_000_000 * plan.arms.size }
 
 pub fn design(plan: Plan) -> Arm {
   claim if succeeds { rules.are_kept(:arm(result), plan.limits) }

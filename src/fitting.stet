@@ -7,20 +7,21 @@
 import ./drilling { Style }
 import ./effort { OutOfEffort }
 import ./row { Load }
-import ./workshop { Drilled, Job, Workshop, is_up_to_date }
+import ./workshop { Drilled, Job, TooHard, Workshop, is_up_to_date }
 
 // An arm that none of the rods that were left for it would suit.
 pub data Stuck { arm: Text, least_length: Int, longest_rod: Int }
 
 pub data NoFit { closest: Stuck, tried_every_rod: Bool }
 
-// The effort ran out on this arm, which is the furthest that the search has reached.
+// The search got no further than this arm, and couldn't tell whether it can be made.
 pub data GaveUp { arm: Text }
 
 type Search {
   done: List<Drilled> = [],
   has_skipped_a_detour: Bool = false,
   closest: (Int, Stuck)? = none,  // The furthest arm that the search has been stuck on.
+  unsettled: Set<Int> = Set(),    // The arms for which some rod was too hard.
 }
 
 // The plan has to have a rod for each arm.
@@ -33,21 +34,23 @@ pub fn fit(edit shop: Workshop) -> List<Drilled> {
     search.has_skipped_a_detour = false
     fits = search.finish(edit shop, detours) catch OutOfEffort {} {
       arm = search.done.size
-      if search.closest is some((furthest, closest)) and furthest >= arm {
-        fail NoFit { closest, tried_every_rod: false }
+      if search.closest is some((furthest, _)) and furthest >= arm {
+        search.refuse(has_effort_left: false)
       }
 
       fail GaveUp { arm: shop.plan.arms[arm].name }
     }
 
     if fits { return search.done }
-    if not search.has_skipped_a_detour {
-      (_, closest) = search.closest else panic("a search only turns back at an arm that's stuck")
-      fail NoFit { closest, tried_every_rod: true }
-    }
-
+    if not search.has_skipped_a_detour { search.refuse(has_effort_left: true) }
     detours += 1
   }
+}
+
+fn Search.refuse(self, has_effort_left: Bool) -> never {
+  (arm, closest) = @closest else panic("a search only turns back at an arm that's stuck")
+  if @unsettled.has(arm) { fail GaveUp { arm: closest.arm } }
+  fail NoFit { closest, tried_every_rod: has_effort_left and @unsettled.is_empty() }
 }
 
 // Drills the arms that remain. If it can't, it leaves `done` as it was.
@@ -67,7 +70,12 @@ fn Search.finish(edit self, edit shop: Workshop, detours: Int) -> Bool {
   for rod in rods {
     first_on_rod = tried.size
     for style in Style.all {
-      drilled = shop.drill(job, rod, style) else break
+      found = shop.drill(job, rod, style) catch TooHard {} {
+        @unsettled.add(arm)
+        break
+      }
+
+      drilled = found else break
       if tried[first_on_rod..].any(load => is_as_good(load, drilled.load)) { continue }
       detours_left = if tried.is_empty() { detours } else { detours - 1 }
       if detours_left < 0 {

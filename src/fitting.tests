@@ -43,3 +43,24 @@ test "whatever was made on the way, the refusal names the arm that the search co
 
   expect made > 100
 }
+
+test "a rod that was passed over is never counted as one that doesn't suit" {
+  var gave_up = 0, unsure = 0
+  for seed in 0..300 {
+    text = Project(seed, :real).plan_file()
+    if not fits_within(100_000_000, text) { continue }
+    for steps_left in [3_000, 10_000, 30_000, 100_000] {
+      fit_within(steps_left, text) catch e {
+        match e {
+          NoFit(no_fit) => {
+            expect not no_fit.tried_every_rod
+            unsure += 1
+          }
+          else => gave_up += 1
+        }
+      }
+    }
+  }
+
+  expect gave_up > 100 and unsure > 0
+}

@@ -1,19 +1,19 @@
 // Improves a mobile that already fits. Each change is kept only if every arm above it still fits.
 import ./drilling { Style }
-import ./effort { Effort, OutOfEffort }
-import ./workshop { Drilled, Workshop, is_job_for, is_up_to_date, is_well_drilled }
+import ./effort { OutOfEffort }
+import ./workshop { Drilled, TooHard, Workshop, is_job_for, is_up_to_date, is_well_drilled }
 
-const steps_for_each_pass = 500_000_000
+const steps_for_each_pass = 750_000_000
 
 // The mobile is sound after every change, so running out of effort only ends the improvements.
 pub fn refine(edit shop: Workshop, edit done: List<Drilled>) {
   proved require is_up_to_date(shop.plan, done)
   claim is_up_to_date(old shop.plan, done)
 
-  shop.effort = Effort { steps_left: steps_for_each_pass }
+  shop.renew_effort(steps_for_each_pass)
   shed_counterweights(edit shop, edit done) catch OutOfEffort {} {}
 
-  shop.effort = Effort { steps_left: steps_for_each_pass }
+  shop.renew_effort(steps_for_each_pass)
   spread_out(edit shop, edit done) catch OutOfEffort {} {}
 }
 
@@ -104,7 +104,9 @@ fn redrill(edit shop: Workshop, before: [Drilled], changes: [Change]) -> List<Dr
     if not is_redone[arm] { continue }
 
     job = shop.prepare(arm, done)
-    done[arm] = try shop.drill(job, change?.rod else drilled.rod, change?.style else drilled.style)
+    (rod, style) = (change?.rod else drilled.rod, change?.style else drilled.style)
+    redone = shop.drill(job, rod, style) catch TooHard {} { return none }
+    done[arm] = try redone
   }
 
   done

@@ -1,4 +1,5 @@
 import random
+import ./effort { Effort }
 import ./fitting
 import ./plan { Plan }
 

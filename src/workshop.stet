@@ -2,7 +2,7 @@
 part proofs/workshop
 
 import ./drilling { Style }
-import ./effort { Effort }
+import ./effort { Effort, OutOfEffort }
 import ./lever { Drilling, has_exact, is_exact }
 import ./mobile { Arm, Hanger, Limits, Part, Rod }
 import ./plan { Plan }
@@ -38,13 +38,18 @@ pub spec fn is_well_drilled(drilled: Drilled, plan: Plan) -> Bool {
     and is_combined(drilled.load, drilled.job.loads, rod, drilled.drilling)
 }
 
+// It would take too long to tell how an arm balances on this rod, or whether it does.
+pub data TooHard {}
+
 // Wherever a method takes `done`, that has the plan's first arms, including all below `arm`.
 pub type Workshop {
   pub readonly plan: read Plan,
   pub effort: Effort,
+  budget: Int,  // The steps that `effort` began with.
   shortest_first: List<Size>,
   // A search that turns back meets the same row on the same rod many times.
   known: Map<(Row, Size, Style), Drilling?> = Map(),
+  too_hard: Set<(Row, Size, Style)> = Set(),
 }
   claim every key, found in @known {
     if found?.counterweight is not none {
@@ -56,7 +61,19 @@ pub fn Workshop.new(plan: Plan, effort: Effort) -> Workshop {
   shortest_first = List<Size>
     .filled_by(plan.rods.size, rod => rod)
     .sorted_by(rod => (plan.rods[rod].length, plan.rods[rod].weight))
-  Workshop { plan, effort, shortest_first }
+  Workshop { plan, effort, budget: effort.steps_left, shortest_first }
+}
+
+pub fn Workshop.renew_effort(edit self, steps: Int) {
+  @effort = Effort { steps_left: steps }
+  @budget = steps
+}
+
+// A rod that only just suits an arm can take thousands of times as long as a slightly longer one.
+// So the last third of the budget is kept for quick tries, of which it allows at least twenty.
+fn Workshop.steps_for_a_rod(self) -> Int {
+  reserve = @budget / 3
+  max(@effort.steps_left - reserve, min(reserve / 20, @effort.steps_left))
 }
 
 // The rods that an arm could take, shortest first, and only one of any that are alike.
@@ -111,11 +128,20 @@ pub fn Workshop.drill(edit self, job: Job, rod: Size, style: Style) -> Drilled? 
 
   @effort.spend(job.loads.sum(load => 50 + job.loads.size + load.sweeps.size))
   key = (job.row, rod, style)
-  if not @known.has(key) {
-    @known[key] = drilling.drill(job.row, @plan.rods[rod], style, edit @effort)
+  if not @known.has(key) and not @too_hard.has(key) {
+    allowed = @steps_for_a_rod()
+    var allowance = Effort { steps_left: allowed }
+    {
+      @known[key] = drilling.drill(job.row, @plan.rods[rod], style, edit allowance)
+    } catch OutOfEffort {} {
+      @too_hard.add(key)
+    }
+
+    @effort.spend(allowed - allowance.steps_left)
   }
 
-  found = try @known[key]
+  settled = @known.get(key) else fail TooHard {}
+  found = try settled
   Drilled {
     rod,
     style,
