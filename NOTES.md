@@ -7,12 +7,17 @@
 - **Does a counterweight need a hole?** Here it doesn't. It's stuck or wrapped on the rod at a mark.
 - **How far does "no exact position exists" reach?** Here it's judged for each rod, with what hangs
   from it already drilled. An exact position wins even if it's far from the rod's ends, or takes more
-  room under the rod above than a counterweight would.
+  room under the rod above than a counterweight would. That can get a plan refused: 30.3 g and 79.2 g
+  on a 400 mm rod of 16.3 g only balance exactly at 305 mm, so the rod sweeps 610 mm. Should a
+  counterweight be allowed where it's the only way to make the whole mobile fit?
 - **Is a tiny counterweight worth listing?** The spec says "exactly", so even 0.005 g is listed,
-  though it's less than a string weighs.
+  though it's less than a string weighs. About three in ten random mobiles of two to five arms get
+  one that's under 0.1 g.
 - **Must every mobile that can be made be found?** The spec only says "looking for". The search tries
   three drillings of each rod, so it refuses a plan that only fits with some other drilling of a lower
-  arm. The length that a refusal asks for is likewise the least that those drillings need.
+  arm. The length that a refusal asks for is likewise the least that those drillings need. With one
+  or two lower arms, that was more than the true least in six of ten random plans, by up to 22 mm. If
+  the search didn't try every choice of rods, it can be hundreds of millimeters more.
 
 ## Rules that must always hold
 1. Every rod balances exactly, counting its own weight and any counterweight on the list.

@@ -47,7 +47,8 @@ above. A counterweight is a wrap of wire or a dab of putty, centered on its mark
 
 It exits with 1 if it finds no way to make the mobile, and names the arm that's in trouble. It tries
 three ways of drilling each rod and stops after a fixed amount of work, so it can miss a mobile that
-only just fits. It exits with 2 for a mistake in the plan, and with 3 if the output was lost.
+only just fits, and a rod that's shorter than the one it asks for might have done. It exits with 2
+for a mistake in the plan, and with 3 if the output was lost.
 
 ## How sure it is
 
@@ -90,6 +91,8 @@ proved that no list is written for a mobile that fails the check, and that in on
   rod and every drilling, and full-size ones with every rod and the search's three ways of drilling.
   Other plans are taken from mobiles that are known to fit. These have up to four arms. Longer runs
   found that it misses fewer than one in a thousand of those that can be made, and the tests keep
-  three such plans.
+  three such plans. It misses far more of those whose rods have just a few millimeters to spare.
+- That a rod that's too hard to work out doesn't keep the others from being tried, and that a refusal
+  names the right arm. The tests try both on random plans.
 - Choosing the shortest rods, swapping rods to save a counterweight, and spreading the holes. These
   only have examples.
