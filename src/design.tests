@@ -123,6 +123,29 @@ test "a mobile is missed if it needs a drilling that none of the three styles pi
   expect design(wanted) fails NoDesign.no_fit(_)
 }
 
+test "a mobile that's missed isn't said to need a longer rod" {
+  wanted = plan_file.read("""
+    piece wren: 17 g, 60 mm
+    piece galah: 56 g, 80 mm
+    piece robin: 21 g, 60 mm
+    piece magpie: 52 g, 100 mm
+    rod pine: 160 mm, 7 g
+    rod ash: 180 mm, 5 g
+    rod oak: 230 mm, 8 g
+    arm top: left, right
+    arm left on pine: wren, galah
+    arm right on ash: robin, magpie
+    """)
+  left = by_hand(wanted, 0, 79, [16, 98], [])
+  right = by_hand(wanted, 1, 102, [38, 129], [])
+  top = by_hand(wanted, 2, 110, [12, 210], [left, right])
+  expect checks.is_sound(:arm(top), wanted.limits) and checks.follows_plan(top, wanted)
+  expect design(wanted) fails reason
+    and reason.explain()
+      == "found no rod for arm `top`: in the closest try its parts took 232 mm "
+        + "to turn, and the longest rod left for it is 230 mm"
+}
+
 // Puts one of the plan's arms on the rod in the same position.
 fn by_hand(wanted: Plan, arm: Size, pivot: Int, holes: [Int], below: [Arm]) -> Arm {
   hangers = List.filled_by(holes.size, at => Hanger {

@@ -93,6 +93,56 @@ test "a plan that can't be made exits with 1, and says why" with scenarios {
   })
 }
 
+const wide_birds = "piece wren: 10 g, 100 mm\npiece robin: 10 g, 100 mm\n"
+
+const low_arm_and_emu = """
+  piece wren: 10 g, 40 mm
+  piece robin: 10 g, 40 mm
+  piece emu: 22 g, 100 mm
+  rod pine: 70 mm, 2 g
+  arm low: wren, robin
+
+  """
+
+test "an arm of pieces is told the least length, and a rod of that length will do" with scenarios {
+  birds = wide_birds + "arm top: wren, robin\n"
+  with_tool(() => {
+    expect run_command("", input: birds + "rod stub: 100 mm, 4 g\nrod oak: 129 mm, 6 g") == refusal(
+      1,
+      "found no rod for arm `top`: its parts need at least 130 mm to turn, "
+        + "and the longest rod left for it is 129 mm",
+    )
+    stdout = """
+      DRILLING LIST
+      The mobile weighs 26 g, and turns in a circle 210 mm across.
+      Holes are at least 10 mm from an end, and 10 mm from each other.
+      Things on the same level pass at least 10 mm apart.
+      Mark one end of each rod, and measure from it to the center of each hole.
+
+      1. Arm top, on level 0: use rod oak (130 mm, 6 g)
+         10 mm  drill  for wren (10 g)
+         65 mm  drill  BALANCE POINT, hangs from the ceiling
+        120 mm  drill  for robin (10 g)
+        Check (g x mm): 10 x 55 = 10 x 55
+
+      Cut the strings so that each level hangs clear below the one above it.
+
+      """
+    expect run_command("", input: birds + "rod oak: 130 mm, 6 g") == CommandResult { stdout }
+  })
+}
+
+test "an arm that holds an arm is only told what the closest try took" with scenarios {
+  input = low_arm_and_emu + "rod oak: 70 mm, 2 g\narm top: low, emu"
+  with_tool(() => {
+    expect run_command("", input: input) == refusal(
+      1,
+      "found no rod for arm `top`: in the closest try its parts took 115 mm to turn, "
+        + "and the longest rod left for it is 70 mm",
+    )
+  })
+}
+
 test "a plan that can't be read exits with 2, and says why" with scenarios {
   with_tool(() => {
     expect run_command("x") == refusal(2, "\"x\": no such file or folder")
