@@ -95,6 +95,13 @@ pub fn Project.choose_rods(edit self, edit rng: random.Rng) {
   }
 }
 
+// Cuts about half of the rods to a third of their length, so that any arm may be short of room.
+pub fn Project.shorten_rods(edit self, edit rng: random.Rng) {
+  for name in @rods.keys() {
+    if rng.below(2) == 0 { @rods[name].size /= 3 }
+  }
+}
+
 // The same plan as a careless typist would write it. The pieces and the rods keep their order and
 // their spelling, which the list repeats.
 pub fn Project.untidy_plan_file(self, edit rng: random.Rng) -> Text {
@@ -254,14 +261,8 @@ fn Project.ways(self, name: Str, outcomes: fn(SmallRod) -> List<Load>) -> List<W
     return [Way { rods: [], load: Load { weight: piece.weight, sweeps: [piece.size] } }]
   }
 
-  var rows: List<List<Way>> = [[]]
-  for part in @arms[name] {
-    ways = @ways(part, outcomes)
-    rows = rows.flat_map(row => ways.map(way => row + [way]))
-  }
-
   var found = Set<Way>()
-  for row in rows {
+  for row in @rows(name, outcomes) {
     for rod, _ in @rods {
       rods = (row.flat_map(way => way.rods) + [rod]).sorted()
       if Set.of(rods).size < rods.size { continue }
@@ -274,6 +275,29 @@ fn Project.ways(self, name: Str, outcomes: fn(SmallRod) -> List<Load>) -> List<W
 
   found.keys()
 }
+
+// Every choice of one way for each of an arm's parts. Two of them may want the same rod.
+fn Project.rows(self, arm: Str, outcomes: fn(SmallRod) -> List<Load>) -> List<List<Way>> {
+  var rows: List<List<Way>> = [[]]
+  for part in @arms[arm] {
+    ways = @ways(part, outcomes)
+    rows = rows.flat_map(row => ways.map(way => row + [way]))
+  }
+
+  rows
+}
+
+// Whether a new rod of this length would have room for a toy arm's parts, drilled in any way.
+pub fn Project.has_room_on(self, arm: Str, length: Int) -> Bool {
+  rod = Rod { name: "new", weight: 1_000, length }
+  @rows(arm, lower => lower.outcomes()).any(row => {
+    used = row.flat_map(way => way.rods)
+    small = SmallRod { rod, loads: row.map(way => way.load), limits: @limits() }
+    Set.of(used).size == used.size and not small.allowed().is_empty()
+  })
+}
+
+pub fn Project.holds_an_arm(self, arm: Str) -> Bool { @arms[arm].any(part => @arms.has(part)) }
 
 // A project whose rods are just those of a mobile that the maker has already made. Returns none if
 // some arm wouldn't balance on any of the rods that were tried.
