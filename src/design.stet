@@ -24,11 +24,20 @@ pub fn NoDesign.explain(self) -> Text {
 
 fn explain_stuck(stuck: Stuck) -> Text {
   if stuck.spare_length() < 0 {
-    "found no rod for arm `{stuck.arm}`: its parts need at least {stuck.least_length} mm to turn, "
+    "found no rod for arm `{stuck.arm}`: {explain_room(stuck)}, "
       + "and the longest rod left for it is {stuck.longest_rod} mm"
   } else {
     "found no way to balance arm `{stuck.arm}`: "
       + "try a longer rod, closer weights or a higher max counterweight"
+  }
+}
+
+// The search doesn't try every drilling of a lower arm, and another might take less room.
+fn explain_room(stuck: Stuck) -> Text {
+  if stuck.holds_only_pieces {
+    "its parts need at least {stuck.least_length} mm to turn"
+  } else {
+    "in the closest try its parts took {stuck.least_length} mm to turn"
   }
 }
 

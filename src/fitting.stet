@@ -9,8 +9,9 @@ import ./effort { OutOfEffort }
 import ./row { Load }
 import ./workshop { Drilled, Job, TooHard, Workshop, is_up_to_date }
 
-// An arm that none of the rods that were left for it would suit.
-pub data Stuck { arm: Text, least_length: Int, longest_rod: Int }
+// An arm that none of the rods that were left for it would suit. Unless it holds only pieces, its
+// `least_length` depends on how the arms below it were made in this try.
+pub data Stuck { arm: Text, holds_only_pieces: Bool, least_length: Int, longest_rod: Int }
 
 pub data NoFit { closest: Stuck, tried_every_rod: Bool }
 
@@ -103,6 +104,7 @@ fn Search.note_stuck(edit self, shop: Workshop, job: Job, rods: [Size]) {
   arm = @done.size
   stuck = Stuck {
     arm: shop.plan.arms[arm].name,
+    holds_only_pieces: shop.plan.arms[arm].parts.all(part => part is :piece(_)),
     least_length: job.row.least_length(),
     longest_rod: shop.plan.rods[rods[rods.size - 1]].length,
   }
