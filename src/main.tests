@@ -143,6 +143,23 @@ test "an arm that holds an arm is only told what the closest try took" with scen
   })
 }
 
+test "a chosen rod that's too short is named as it's spelled on its own line" with scenarios {
+  stub = "rod Old Stub: 100 mm, 4 g\nrod oak: 300 mm, 20 g\narm top on old stub: wren, robin"
+  oak = "rod oak: 114 mm, 6 g\narm top on oak: low, emu"
+  with_tool(() => {
+    expect run_command("", input: wide_birds + stub) == refusal(
+      1,
+      "found no rod for arm `top`: its parts need at least 130 mm to turn, "
+        + "and rod `Old Stub`, which you chose for it, is 100 mm",
+    )
+    expect run_command("", input: low_arm_and_emu + oak) == refusal(
+      1,
+      "found no rod for arm `top`: in the closest try its parts took 115 mm to turn, "
+        + "and rod `oak`, which you chose for it, is 114 mm",
+    )
+  })
+}
+
 test "a plan that can't be read exits with 2, and says why" with scenarios {
   with_tool(() => {
     expect run_command("x") == refusal(2, "\"x\": no such file or folder")
