@@ -314,6 +314,21 @@ test "no rod that's shorter than a toy's arm is said to need has room for its pa
   expect just_enough > 100 and tries > 100
 }
 
+test "what a refusal says about the rods is true of the plan, however that was typed" {
+  var said = List<Text>()
+  for seed in 0..1_000 {
+    var project = Project(seed, :real), rng = random.new(u64(seed + 1_000_000))
+    project.shorten_rods(edit rng)
+    if rng.below(2) == 0 { project.choose_rods(edit rng) }
+    told = shortfall(project.untidy_plan_file(edit rng)) else continue
+    expect project.truths_about_rods(told.arm).has(told.rods)
+    said.push(told.rods)
+  }
+
+  expect said.count(it => it.contains("you chose")) > 100
+  expect said.count(it => it.contains("rod left") and it.ends_with("mm")) > 100
+}
+
 test "a line that's typed twice is always pointed out" {
   for seed in 0..100 {
     text = Project(seed, :real).plan_file()

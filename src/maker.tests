@@ -299,6 +299,17 @@ pub fn Project.has_room_on(self, arm: Str, length: Int) -> Bool {
 
 pub fn Project.holds_an_arm(self, arm: Str) -> Bool { @arms[arm].any(part => @arms.has(part)) }
 
+// Each thing that a refusal could truly say of the rods that an arm had.
+pub fn Project.truths_about_rods(self, arm: Str) -> List<Text> {
+  if @chosen_rods.get(arm) is some(rod) {
+    return ["rod `{rod}`, which you chose for it, is {@rods[rod].size} mm"]
+  }
+
+  chosen = @chosen_rods.values()
+  free = @rods.keys().filter(rod => not chosen.has(rod)).map(rod => @rods[rod].size)
+  free.map(length => "the longest rod left for it is {length} mm")
+}
+
 // A project whose rods are just those of a mobile that the maker has already made. Returns none if
 // some arm wouldn't balance on any of the rods that were tried.
 pub fn Project.known_to_fit(seed: Int, slack: Int) -> Project? {
