@@ -24,8 +24,7 @@ pub fn NoDesign.explain(self) -> Text {
 
 fn explain_stuck(stuck: Stuck) -> Text {
   if stuck.spare_length() < 0 {
-    "found no rod for arm `{stuck.arm}`: {explain_room(stuck)}, "
-      + "and the longest rod left for it is {stuck.longest_rod} mm"
+    "found no rod for arm `{stuck.arm}`: {explain_room(stuck)}, and {explain_rods(stuck)}"
   } else {
     "found no way to balance arm `{stuck.arm}`: "
       + "try a longer rod, closer weights or a higher max counterweight"
@@ -38,6 +37,13 @@ fn explain_room(stuck: Stuck) -> Text {
     "its parts need at least {stuck.least_length} mm to turn"
   } else {
     "in the closest try its parts took {stuck.least_length} mm to turn"
+  }
+}
+
+fn explain_rods(stuck: Stuck) -> Text {
+  match stuck.shortage {
+    :chosen(rod) => "rod `{rod}`, which you chose for it, is {stuck.longest_rod} mm"
+    :none_left => "the longest rod left for it is {stuck.longest_rod} mm"
   }
 }
 

@@ -29,7 +29,14 @@ test "a rod that the plan names is kept for its arm" {
 
 test "a plan that can't be made is refused" {
   expect designed(birds + "arm top: a, b") fails NoDesign.too_few_rods(1, 0)
-  closest = Stuck { arm: "top", holds_only_pieces: true, least_length: 70, longest_rod: 69 }
+  closest = Stuck {
+    arm: "top",
+    holds_only_pieces: true,
+    least_length: 70,
+    longest_rod: 69,
+    shortage: :none_left,
+  }
+
   expect designed(birds + "rod stub: 69 mm, 2 g\narm top: a, b") fails NoDesign.no_fit(NoFit {
     closest,
     tried_every_rod: true,

@@ -6,12 +6,23 @@
 // late one.
 import ./drilling { Style }
 import ./effort { OutOfEffort }
+import ./mobile { Rod }
+import ./plan { Plan }
 import ./row { Load }
 import ./workshop { Drilled, Job, TooHard, Workshop, is_up_to_date }
 
 // An arm that none of the rods that were left for it would suit. Unless it holds only pieces, its
 // `least_length` depends on how the arms below it were made in this try.
-pub data Stuck { arm: Text, holds_only_pieces: Bool, least_length: Int, longest_rod: Int }
+pub data Stuck {
+  arm: Text,
+  holds_only_pieces: Bool,
+  least_length: Int,
+  longest_rod: Int,
+  shortage: Shortage,
+}
+
+// Why an arm had no longer rod to try.
+pub type Shortage = chosen(rod: Text) | none_left
 
 pub data NoFit { closest: Stuck, tried_every_rod: Bool }
 
@@ -102,11 +113,13 @@ fn is_as_good(load: Load, other: Load) -> Bool {
 
 fn Search.note_stuck(edit self, shop: Workshop, job: Job, rods: [Size]) {
   arm = @done.size
+  longest = shop.plan.rods[rods[rods.size - 1]]
   stuck = Stuck {
     arm: shop.plan.arms[arm].name,
     holds_only_pieces: shop.plan.arms[arm].parts.all(part => part is :piece(_)),
     least_length: job.row.least_length(),
-    longest_rod: shop.plan.rods[rods[rods.size - 1]].length,
+    longest_rod: longest.length,
+    shortage: shortage(shop.plan, arm, longest),
   }
 
   if @closest is some((furthest, earlier))
@@ -115,6 +128,10 @@ fn Search.note_stuck(edit self, shop: Workshop, job: Job, rods: [Size]) {
   }
 
   @closest = (arm, stuck)
+}
+
+fn shortage(plan: Plan, arm: Size, longest: Rod) -> Shortage {
+  if plan.arms[arm].rod is not none { :chosen(longest.name) } else { :none_left }
 }
 
 pub fn Stuck.spare_length(self) -> Int { @longest_rod - @least_length }
