@@ -160,6 +160,46 @@ test "a chosen rod that's too short is named as it's spelled on its own line" wi
   })
 }
 
+test "a refusal says that the longer rods went to other arms, whoever chose them" with scenarios {
+  chosen_below = """
+    piece wren: 17 g, 60 mm
+    piece galah: 56 g, 80 mm
+    piece robin: 21 g, 60 mm
+    piece magpie: 52 g, 100 mm
+    rod pine: 160 mm, 7 g
+    rod ash: 180 mm, 5 g
+    rod oak: 150 mm, 8 g
+    arm top: left, right
+    arm left on pine: wren, galah
+    arm right on ash: robin, magpie
+    """
+  picked_below = low_arm_and_emu + "rod stub: 60 mm, 2 g\narm top: low, emu"
+  chosen_above = wide_birds + """
+    piece emu: 22 g, 100 mm
+    rod stub: 100 mm, 4 g
+    rod oak: 300 mm, 20 g
+    arm low: wren, robin
+    arm top on oak: low, emu
+    """
+  with_tool(() => {
+    expect run_command("", input: chosen_below) == refusal(
+      1,
+      "found no rod for arm `top`: in the closest try its parts took 232 mm to turn, "
+        + "and the longest rod left for it is 150 mm; the longer rods went to other arms",
+    )
+    expect run_command("", input: picked_below) == refusal(
+      1,
+      "found no rod for arm `top`: in the closest try its parts took 115 mm to turn, "
+        + "and the longest rod left for it is 60 mm; the longer rods went to other arms",
+    )
+    expect run_command("", input: chosen_above) == refusal(
+      1,
+      "found no rod for arm `low`: its parts need at least 130 mm to turn, "
+        + "and the longest rod left for it is 100 mm; the longer rods went to other arms",
+    )
+  })
+}
+
 test "a plan that can't be read exits with 2, and says why" with scenarios {
   with_tool(() => {
     expect run_command("x") == refusal(2, "\"x\": no such file or folder")
