@@ -356,7 +356,7 @@ test "no rod that's shorter than a toy's arm is said to need has room for its pa
 
 test "what a refusal says about the rods is true of the plan, however that was typed" {
   var said = List<Text>()
-  for seed in 0..1_000 {
+  for seed in 0..2_000 {
     var project = Project(seed, :real), rng = random.new(u64(seed + 1_000_000))
     project.shorten_rods(edit rng)
     if rng.below(2) == 0 { project.choose_rods(edit rng) }
@@ -367,6 +367,7 @@ test "what a refusal says about the rods is true of the plan, however that was t
 
   expect said.count(it => it.contains("you chose")) > 100
   expect said.count(it => it.contains("rod left") and it.ends_with("mm")) > 100
+  expect said.count(it => it.ends_with("other arms")) > 100
 }
 
 test "a line that's typed twice is always pointed out" {

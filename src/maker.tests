@@ -307,7 +307,14 @@ pub fn Project.truths_about_rods(self, arm: Str) -> List<Text> {
 
   chosen = @chosen_rods.values()
   free = @rods.keys().filter(rod => not chosen.has(rod)).map(rod => @rods[rod].size)
-  free.map(length => "the longest rod left for it is {length} mm")
+
+  // A longer rod that the plan leaves free can only have gone to another arm with no chosen rod.
+  takers = @arms.size - chosen.size - 1
+  free.filter(length => free.count(other => other > length) <= takers).map(length => {
+    is_longest = @rods.all((_, rod) => rod.size <= length)
+    others = if is_longest { "" } else { "; the longer rods went to other arms" }
+    "the longest rod left for it is {length} mm{others}"
+  })
 }
 
 // A project whose rods are just those of a mobile that the maker has already made. Returns none if
