@@ -43,7 +43,9 @@ fn explain_room(stuck: Stuck) -> Text {
 fn explain_rods(stuck: Stuck) -> Text {
   match stuck.shortage {
     :chosen(rod) => "rod `{rod}`, which you chose for it, is {stuck.longest_rod} mm"
-    :none_left => "the longest rod left for it is {stuck.longest_rod} mm"
+    :taken =>
+      "the longest rod left for it is {stuck.longest_rod} mm; the longer rods went to other arms"
+    :none_longer => "the longest rod left for it is {stuck.longest_rod} mm"
   }
 }
 

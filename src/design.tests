@@ -1,3 +1,4 @@
+import ./fitting { Shortage }
 import ./mobile { Hanger }
 import ./plan as plan_file
 
@@ -34,7 +35,7 @@ test "a plan that can't be made is refused" {
     holds_only_pieces: true,
     least_length: 70,
     longest_rod: 69,
-    shortage: :none_left,
+    shortage: :none_longer,
   }
 
   expect designed(birds + "rod stub: 69 mm, 2 g\narm top: a, b") fails NoDesign.no_fit(NoFit {
@@ -43,6 +44,20 @@ test "a plan that can't be made is refused" {
   })
 
   expect designed(birds + "rod stub: 70 mm, 2 g\narm top: a, b").pivot == 35
+}
+
+test "the remark about not trying every choice of rods comes last" {
+  closest = Stuck {
+    arm: "top",
+    holds_only_pieces: each(true, false),
+    least_length: 70,
+    longest_rod: 69,
+    shortage: each(Shortage.chosen("oak"), Shortage.taken, Shortage.none_longer),
+  }
+
+  plain = NoDesign.no_fit(NoFit { closest, tried_every_rod: true }).explain()
+  expect NoDesign.no_fit(NoFit { closest, tried_every_rod: false }).explain()
+    == plain + " (it would have taken too long to try every choice of rods)"
 }
 
 // The holes of the first thing that hangs from an arm.

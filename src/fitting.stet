@@ -22,7 +22,10 @@ pub data Stuck {
 }
 
 // Why an arm had no longer rod to try.
-pub type Shortage = chosen(rod: Text) | none_left
+pub type Shortage =
+  | chosen(rod: Text)  // the plan chose this one for it
+  | taken              // the longer ones went to other arms
+  | none_longer        // the plan has no longer one
 
 pub data NoFit { closest: Stuck, tried_every_rod: Bool }
 
@@ -131,7 +134,8 @@ fn Search.note_stuck(edit self, shop: Workshop, job: Job, rods: [Size]) {
 }
 
 fn shortage(plan: Plan, arm: Size, longest: Rod) -> Shortage {
-  if plan.arms[arm].rod is not none { :chosen(longest.name) } else { :none_left }
+  if plan.arms[arm].rod is not none { return :chosen(longest.name) }
+  if plan.rods.any(rod => rod.length > longest.length) { :taken } else { :none_longer }
 }
 
 pub fn Stuck.spare_length(self) -> Int { @longest_rod - @least_length }
