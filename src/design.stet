@@ -59,6 +59,8 @@ pub fn design(plan: Plan) -> Arm {
     rules.has_no_needless_counterweight(:arm(result), plan.limits)
   }
 
+  claim if fails NoDesign.no_fit(no_fit) { no_fit.closest.gives_no_false_minimum(plan) }
+
   if plan.rods.size < plan.arms.size { fail NoDesign.too_few_rods(plan.arms.size, plan.rods.size) }
 
   var shop = Workshop(plan, Effort { steps_left: steps_to_fit(plan) })

@@ -9,7 +9,8 @@ import ./effort { OutOfEffort }
 import ./mobile { Rod }
 import ./plan { Plan }
 import ./row { Load }
-import ./workshop { Drilled, Job, TooHard, Workshop, is_up_to_date }
+import ./rules
+import ./workshop { Drilled, Job, TooHard, Workshop, is_job_for, is_up_to_date }
 
 // An arm that none of the rods that were left for it would suit. Unless it holds only pieces, its
 // `least_length` depends on how the arms below it were made in this try.
@@ -19,6 +20,14 @@ pub data Stuck {
   least_length: Int,
   longest_rod: Int,
   shortage: Shortage,
+}
+
+pub spec fn Stuck.gives_no_false_minimum(self, plan: Plan) -> Bool {
+  if @holds_only_pieces {
+    any planned in plan.arms {
+      planned.name == @arm and rules.need_at_least(planned.parts, @least_length, plan)
+    }
+  }
 }
 
 // Why an arm had no longer rod to try.
@@ -39,10 +48,15 @@ type Search {
   unsettled: Set<Int> = Set(),    // The arms for which some rod was too hard.
 }
 
+spec fn Search.has_no_false_minimum(self, plan: Plan) -> Bool {
+  if @closest is some((_, stuck)) { stuck.gives_no_false_minimum(plan) }
+}
+
 // The plan has to have a rod for each arm.
 pub fn fit(edit shop: Workshop) -> List<Drilled> {
   claim shop.plan == old shop.plan
   claim if succeeds { is_up_to_date(shop.plan, result) }
+  claim if fails NoFit(no_fit) { no_fit.closest.gives_no_false_minimum(shop.plan) }
 
   var search = Search {}, detours = 0
   loop {
@@ -70,8 +84,9 @@ fn Search.refuse(self, has_effort_left: Bool) -> never {
 
 // Drills the arms that remain. If it can't, it leaves `done` as it was.
 fn Search.finish(edit self, edit shop: Workshop, detours: Int) -> Bool {
-  proved require is_up_to_date(shop.plan, @done)
+  proved require is_up_to_date(shop.plan, @done), @has_no_false_minimum(shop.plan)
   claim shop.plan == old shop.plan
+  claim @has_no_false_minimum(shop.plan)
   claim if succeeds {
     is_up_to_date(shop.plan, @done) and (result or @done == old @done)
   }
@@ -115,7 +130,11 @@ fn is_as_good(load: Load, other: Load) -> Bool {
 }
 
 fn Search.note_stuck(edit self, shop: Workshop, job: Job, rods: [Size]) {
+  proved require is_job_for(job, shop.plan, @done.size, @done), @has_no_false_minimum(shop.plan)
+  claim @has_no_false_minimum(shop.plan)
+
   arm = @done.size
+  proof workshop.pieces_need_least_length(job, shop.plan, arm, @done)
   longest = shop.plan.rods[rods[rods.size - 1]]
   stuck = Stuck {
     arm: shop.plan.arms[arm].name,

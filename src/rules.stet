@@ -106,6 +106,18 @@ pub spec fn is_exact_redrilling(other: Arm, arm: Arm, limits: Limits) -> Bool {
     and branches_stay_apart(other, limits)
 }
 
+// No shorter rod could hold these parts within the rules, whether the maker has one or not.
+pub spec fn need_at_least(parts: [PlannedPart], length: Int, plan: Plan) -> Bool {
+  every arm: Arm {
+    if holds(arm, parts, plan) and are_kept(:arm(arm), plan.limits) { arm.rod.length >= length }
+  }
+}
+
+pub spec fn holds(arm: Arm, parts: [PlannedPart], plan: Plan) -> Bool {
+  arm.hangers.size == parts.size
+    and every at, hanger in arm.hangers { is_made_from(hanger.part, parts[at], plan) }
+}
+
 spec fn is_inside_margins(mark: Int, arm: Arm, limits: Limits) -> Bool {
   mark >= limits.end_margin and arm.rod.length - mark >= limits.end_margin
 }

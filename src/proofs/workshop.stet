@@ -1,4 +1,5 @@
-// Why a rod that the search couldn't drill exactly can't be drilled exactly in the finished mobile.
+// Why a rod that the search couldn't drill exactly can't be drilled exactly in the finished mobile,
+// and why one that the search finds too short for some pieces really is.
 part of workshop
 
 // The load has the weight of the rod and all that's on it, and overstates none of their sweeps.
@@ -87,8 +88,38 @@ proof fn redrilling_is_exact(arm: Arm, job: Job) {
     rules.branches_stay_apart(arm, job.row.limits)
   claim has_exact(job.row, arm.rod)
 
-  limits = job.row.limits
   holes = arm.hangers.map(hanger => Int(hanger.hole))
+  row_allows_holes(arm, job, holes)
+  moments_agree(arm, job.row.weights, holes, holes.size)
+  prove is_exact(job.row, arm.rod, arm.pivot, holes)
+}
+
+// Unlike an arm, a piece takes the same room however the mobile is made.
+pub proof fn pieces_need_least_length(job: Job, plan: Plan, position: Size, done: [Drilled]) {
+  require is_job_for(job, plan, position, done)
+  claim if plan.arms[position].parts.all(part => part is :piece(_)) {
+    rules.need_at_least(plan.arms[position].parts, job.row.least_length(), plan)
+  }
+
+  parts = plan.arms[position].parts
+  if parts.all(part => part is :piece(_)) {
+    prove every arm: Arm {
+      if rules.holds(arm, parts, plan) and rules.are_kept(:arm(arm), plan.limits) {
+        arm.rod.length >= job.row.least_length()
+      }
+    } by {
+      row_allows_holes(arm, job, arm.hangers.map(hanger => Int(hanger.hole)))
+    }
+  }
+}
+
+proof fn row_allows_holes(arm: Arm, job: Job, holes: [Int]) {
+  require carries(arm, job.loads), holes == arm.hangers.map(hanger => Int(hanger.hole))
+  require rules.holes_are_allowed(arm, job.row.limits),
+    rules.branches_stay_apart(arm, job.row.limits)
+  claim job.row.allows(holes)
+
+  limits = job.row.limits
   prove every right in 0..holes.size {
     every left in 0..right {
       is_far_enough(holes[right] - holes[left], job.loads[left], job.loads[right], limits)
@@ -102,9 +133,6 @@ proof fn redrilling_is_exact(arm: Arm, job: Job) {
       limits,
     )
   }
-
-  moments_agree(arm, job.row.weights, holes, holes.size)
-  prove is_exact(job.row, arm.rod, arm.pivot, holes)
 }
 
 proof fn apart_is_far_enough(
