@@ -1,23 +1,7 @@
 # Notes
 
 ## Open questions
-- **What is a level?** Here it's the number of rods above a thing. The spec gives no heights, so the
-  maker has to cut the strings so that each level hangs clear below the one above. A lower rod may
-  then turn underneath a higher piece.
-- **Does a counterweight need a hole?** Here it doesn't. It's stuck or wrapped on the rod at a mark.
-- **How far does "no exact position exists" reach?** Here it's judged for each rod, with what hangs
-  from it already drilled. An exact position wins even if it's far from the rod's ends, or takes more
-  room under the rod above than a counterweight would. That can get a plan refused: 30.3 g and 79.2 g
-  on a 400 mm rod of 16.3 g only balance exactly at 305 mm, so the rod sweeps 610 mm. Should a
-  counterweight be allowed where it's the only way to make the whole mobile fit?
-- **Is a tiny counterweight worth listing?** The spec says "exactly", so even 0.005 g is listed,
-  though it's less than a string weighs. About three in ten random mobiles of two to five arms get
-  one that's under 0.1 g.
-- **Must every mobile that can be made be found?** The spec only says "looking for". The search tries
-  three drillings of each rod, so it refuses a plan that only fits with some other drilling of a lower
-  arm. The length that a refusal asks for is likewise the least that those drillings need. With one
-  or two lower arms, that was more than the true least in six of ten random plans, by up to 22 mm. If
-  the search didn't try every choice of rods, it can be hundreds of millimeters more.
+None.
 
 ## Rules that must always hold
 1. Every rod balances exactly, counting its own weight and any counterweight on the list.
@@ -29,6 +13,13 @@
 6. A mistake in my file is pointed out, and never guessed at.
 
 ## Other rules
+- A thing's level is the number of rods above it, so a lower rod may turn underneath a higher piece.
+- A counterweight needs no hole. It's stuck or wrapped on the rod at a mark.
+- "No exact position" is judged for each rod, with what hangs from it already drilled. A
+  counterweight is never added just to save room, even if the plan is then refused.
+- Balance is exact, so even a tiny counterweight is listed.
+- The search needn't find every mobile, and may give up on a hard rod if it says so. README.md has
+  to give those limits.
 - Strings, the wood that's drilled out and a rod's thickness count for nothing.
 - A rod needs room to turn just as a piece does. The balance point is a hole like any other, so
   nothing hangs directly under it.
@@ -49,5 +40,6 @@
   the word `on`, in any case. A piece and an arm can't share a name.
 - A piece that the plan doesn't hang isn't a mistake. It's named at the end of the list, as are the
   rods that are left over.
+- `#` always starts a comment, in an arm's list too.
 - A line ends with LF or CR LF. Any other line break in the middle of a comment is a mistake.
 - Only the first mistake in a plan is reported. The file has to be UTF-8.

@@ -47,8 +47,8 @@ above. A counterweight is a wrap of wire or a dab of putty, centered on its mark
 
 It exits with 1 if it finds no way to make the mobile, and names the arm that's in trouble. It tries
 three ways of drilling each rod and stops after a fixed amount of work, so it can miss a mobile that
-only just fits, and a rod that's shorter than the one it asks for might have done. It exits with 2
-for a mistake in the plan, and with 3 if the output was lost.
+only just fits. It passes over a rod that's too hard to work out, and if no other will do, it says
+that it gave up. It exits with 2 for a mistake in the plan, and with 3 if the output was lost.
 
 ## How sure it is
 

@@ -119,7 +119,23 @@ test "two arms swap rods if that saves a counterweight" {
   expect rods_in(top) == ["even", "odd"] and top.counterweight is none
 }
 
-// This records a limit of the search, and should change if that's ever lifted. See NOTES.md.
+test "a counterweight is never added just to save room, even if the plan is then refused" {
+  // The lighter rod only balances exactly far from its middle, and so sweeps a wide circle.
+  text = """
+    piece a: 30.3 g, 40 mm
+    piece b: 79.2 g, 40 mm
+    piece c: 120 g, 40 mm
+    rod y: 300 mm, 12 g
+    arm low on x: a, b
+    arm top on y: low, c
+
+    """
+  expect designed(text + "rod x: 400 mm, 16.3 g") fails NoDesign.no_fit(no_fit)
+    and no_fit.closest.least_length == 325
+  expect rods_in(designed(text + "rod x: 400 mm, 16.31 g")) == ["x", "y"]
+}
+
+// This records a limit of the search, and should change if that's ever lifted. See README.md.
 test "a mobile is missed if it needs a drilling that none of the three styles picks" {
   wanted = plan_file.read("""
     piece a: 63.6 g, 57 mm

@@ -70,3 +70,7 @@ test "a bad line is reported with its number" {
   expect mistake_in("clearance: 0 mm").starts_with("1: expected whole millimeters from 1 mm")
   expect mistake_in("arm \u{1b}[2J: a") == "1: there's an invisible control character in this line"
 }
+
+test "a # starts a comment in an arm's list too" {
+  expect read("arm top: a, wren #2, b").arms[0].entry.parts == ["a", "wren"]
+}

@@ -393,7 +393,7 @@ test "a mobile that has been made before is found again from its rods" {
   expect found > 200
 }
 
-// Five times as many seeds as the tests above try turned up just these two misses. See NOTES.md.
+// Five times as many seeds as the tests above try turned up just these two misses. See README.md.
 test "the search is known to miss these random plans" {
   toy = Project(4_886, :toy)
   expect is_refused(toy) and toy.can_be_made(rod => rod.outcomes())
