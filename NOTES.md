@@ -11,6 +11,9 @@ None.
 5. I'm only asked for a counterweight on a rod that can't balance without one, and it's never
    heavier than I allow.
 6. A mistake in my file is pointed out, and never guessed at.
+7. If I'm told that an arm's parts need at least some length, no shorter rod could hold them within
+   the rules.
+8. What a refusal says about my rods is true of my plan.
 
 ## Other rules
 - A thing's level is the number of rods above it, so a lower rod may turn underneath a higher piece.
@@ -34,7 +37,8 @@ None.
 - A rod that takes too long to work out is passed over, and never gets a counterweight on a guess.
   That can happen with a dozen nearly equal pieces crowded on it, or with just four things that it
   can barely balance. If no other rod will do, the search says that it gave up.
-- A refusal names the furthest arm that the search reached.
+- A refusal names the furthest arm that the search reached. Its lengths are those of the try in which
+  that arm's rod fell least short. Any remark about not trying every choice of rods comes last.
 - The same plan always gets the same list.
 - Names ignore case and extra spaces, and can't contain `,`, `:` or `#`. An arm's name can't contain
   the word `on`, in any case. A piece and an arm can't share a name.

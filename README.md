@@ -50,6 +50,16 @@ three ways of drilling each rod and stops after a fixed amount of work, so it ca
 only just fits. It passes over a rod that's too hard to work out, and if no other will do, it says
 that it gave up. It exits with 2 for a mistake in the plan, and with 3 if the output was lost.
 
+If an arm's rod is too short, the refusal gives a length, and then says why it had no longer rod:
+
+| It says | Meaning |
+|-|-|
+| `its parts need at least 130 mm to turn` | The arm holds only pieces, and no shorter rod could hold them in that order. They may need a longer one to balance. |
+| `in the closest try its parts took 232 mm to turn` | The arm holds another arm, which might take less room if it were drilled another way, so a shorter rod might do. In small random plans it often would, by up to 22 mm. If not every choice of rods was tried, the gap can be hundreds of millimeters. |
+| ``rod `stub`, which you chose for it, is 100 mm`` | Only that rod was tried. Take out `on stub` to let it try the others. |
+| `the longest rod left for it is 150 mm; the longer rods went to other arms` | You have longer rods, but you or the search had given each of them to another arm. |
+| `the longest rod left for it is 150 mm` | Your plan has no longer rod. |
+
 ## How sure it is
 
 src/rules.stet states the rules precisely. The proofs start from the plan as it was read, and stop
@@ -76,6 +86,8 @@ proved that no list is written for a mobile that fails the check, and that in on
   the arm above it. An arm's rows have just its holes and its counterweight, at the checked marks and
   with the checked weights. The two sides of each `Check` sum are equal.
 - If a list is printed, it's the text that was written for the checked mobile.
+- If the search reports a length as the least that an arm's parts need, no shorter rod could hold
+  them in their planned order within the rules. Putting that into words is only tested.
 
 **Only tested:**
 
@@ -94,5 +106,8 @@ proved that no list is written for a mobile that fails the check, and that in on
   three such plans. It misses far more of those whose rods have just a few millimeters to spare.
 - That a rod that's too hard to work out doesn't keep the others from being tried, and that a refusal
   names the right arm. The tests try both on random plans.
+- The words of a refusal, and that what it says about your rods is true. The tests compare hundreds of
+  random refusals with their plans, and for small ones that say "at least", try every drilling of a
+  rod that's a millimeter shorter.
 - Choosing the shortest rods, swapping rods to save a counterweight, and spreading the holes. These
   only have examples.
