@@ -14,6 +14,10 @@ None.
 7. If I'm told that an arm's parts need at least some length, no shorter rod could hold them within
    the rules.
 8. What a refusal says about my rods is true of my plan.
+9. With the strings tied as listed, any two pieces or rods on different levels stay at least the
+   clearance apart in height.
+10. Every string is tied at the length that I chose, if I did, and none is shorter than I allow.
+11. I'm refused over strings or the drop only if no lengths would keep these rules.
 
 ## Other rules
 - A thing's level is the number of rods above it, so a lower rod may turn underneath a higher piece.
@@ -23,7 +27,8 @@ None.
 - Balance is exact, so even a tiny counterweight is listed.
 - The search needn't find every mobile, and may give up on a hard rod if it says so. README.md has
   to give those limits.
-- Strings, the wood that's drilled out and a rod's thickness count for nothing.
+- Strings and the wood that's drilled out weigh nothing, and rods and counterweights have no height.
+  Strings never change the rods, holes or counterweights.
 - A rod needs room to turn just as a piece does. The balance point is a hole like any other, so
   nothing hangs directly under it.
 - An arm can hold a single thing, which the rod's own weight then balances.
@@ -39,6 +44,16 @@ None.
   can barely balance. If no other rod will do, the search says that it gave up.
 - A refusal names the furthest arm that the search reached. Its lengths are those of the try in which
   that arm's rod fell least short. Any remark about not trying every choice of rods comes last.
+- Everything hangs as high as the rules allow, and nothing reaches below the max drop. The ceiling
+  isn't a level, so the top arm's string may be shorter than the clearance.
+- The strings' rows follow the list's order of arms, each from left to right, with the ceiling's last.
+- A height comes last on a piece's line. A piece that isn't hung needs none, and its height doesn't
+  get the strings listed.
+- A `string` line is a mistake if it names nothing in the mobile, names something a second time, or is
+  under the shortest string, wherever that's set. Those and missing heights are looked for after all
+  other mistakes, and the one on the earliest line is reported.
+- Mistakes come first, then refusals over rods, then a chosen string that can't hang clear, and then
+  the drop. A refusal spells a name as its own `piece` or `arm` line does.
 - The same plan always gets the same list.
 - Names ignore case and extra spaces, and can't contain `,`, `:` or `#`. An arm's name can't contain
   the word `on`, in any case. A piece and an arm can't share a name.
