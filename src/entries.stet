@@ -1,6 +1,6 @@
 // Reads the lines of a plan file, each by itself. A line has the form `KIND NAME: VALUE, VALUE`.
 import unicode
-import ./measures { grams, max_milligrams, max_millimeters }
+import ./measures { Length, grams, max_milligrams, max_millimeters }
 import ./mobile { Limits, Piece, Rod }
 
 // `line` is none for a mistake in the plan as a whole.
@@ -84,10 +84,7 @@ fn Entries.add(edit self, content: Str, line: Int, edit settings: Set<Setting>) 
 
   (kind, rest) = head.trim().cut(' ')
   match kind.lower_ascii() {
-    "piece" => {
-      (weight, width) = read_weight_and_length(values)
-      @pieces.push(Located { line, entry: Piece { name: read_name(rest else ""), weight, width } })
-    }
+    "piece" => @pieces.push(Located { line, entry: read_piece(rest else "", values) })
     "rod" => {
       (weight, length) = read_weight_and_length(values)
       @rods.push(Located { line, entry: Rod { name: read_name(rest else ""), weight, length } })
@@ -107,6 +104,20 @@ fn Entries.set(edit self, setting: Setting, value: Str) {
     :clearance => @limits.clearance = read_length(value, least: 1)
     :max_counterweight => @limits.max_counterweight = read_weight(value, least: 0)
   }
+}
+
+fn read_piece(name: Str, values: Str) -> Piece {
+  (others, tall) = cut_height(values)
+  (weight, width) = read_weight_and_length(others)
+  height: Length? = if tall is some(length) { read_length(length, least: 1) } else { none }
+  Piece { name: read_name(name), weight, width, height }
+}
+
+// Splits `25 g, 40 mm, 60 mm tall` into `25 g, 40 mm` and `60 mm`.
+fn cut_height(values: Str) -> (Str, Str?) {
+  (others, some(last)) = values.cut_last(',') else return (values, none)
+  if not others.has(',') or not last.lower_ascii().ends_with("tall") { return (values, none) }
+  (others, last[..last.size - "tall".size].trim())
 }
 
 fn read_arm(heading: Str, parts: Str) -> ArmEntry {

@@ -74,3 +74,27 @@ test "a bad line is reported with its number" {
 test "a # starts a comment in an arm's list too" {
   expect read("arm top: a, wren #2, b").arms[0].entry.parts == ["a", "wren"]
 }
+
+test "a piece may end with its height" {
+  values = each("25 g, 40 mm, 60 mm tall", "40MM,25G,60MM  Tall ")
+  expect read("piece wren: {values}").pieces[0].entry
+    == Piece { name: "wren", weight: 25_000, width: 40, height: 60 }
+}
+
+test "a height is never rounded or guessed at" {
+  height = each("60", "0 mm", "1.5 mm", "6 cm", "10001 mm", "")
+  expect mistake_in("piece a: 5 g, 5 mm, {height} tall")
+    == "1: expected whole millimeters from 1 mm to 10000 mm, but found `{height}`"
+}
+
+test "only a piece has a height, which comes after its weight and width and says `tall`" {
+  line = each(
+    "rod a: 5 g, 5 mm, 6 mm tall",
+    "piece a: 5 g, 5 mm, 6 mm",
+    "piece a: 5 g, 6 mm tall, 5 mm",
+    "piece a: 5 g, 5 mm, 6 mm tall, 6 mm tall",
+  )
+  expect mistake_in(line) == "1: expected a weight and a length, as in `12.5 g, 45 mm`"
+  expect mistake_in("piece a: 5 g, 6 mm tall")
+    == "1: expected whole millimeters from 1 mm to 10000 mm, but found `6 mm tall`"
+}

@@ -9,17 +9,18 @@ import ./entries { Mistake }
 import ./plan
 import ./rules
 import ./sheet
+import ./strings
 
 // No drilling list is written for a mobile that breaks a rule.
-claim before sheet.write(wanted, top) { rules.are_kept(:arm(top), wanted.limits) }
+claim before sheet.write(wanted, top, _) { rules.are_kept(:arm(top), wanted.limits) }
 
 // Nor for one that has a counterweight on a rod that could do without.
-claim before sheet.write(wanted, top) {
+claim before sheet.write(wanted, top, _) {
   rules.has_no_needless_counterweight(:arm(top), wanted.limits)
 }
 
 // Nor for any mobile but the one in the plan that was read.
-claim before sheet.write(wanted, top) {
+claim before sheet.write(wanted, top, _) {
   last plan.read returned wanted and rules.is_as_planned(top, wanted)
 }
 
@@ -49,7 +50,8 @@ fn drilling_list(input: [u8]) -> Text {
     else fail Mistake { line: none, message: "the plan has to be saved as plain text, in UTF-8" }
 
   wanted = plan.read(text)
-  sheet.write(wanted, design.design(wanted))
+  top = design.design(wanted)
+  sheet.write(wanted, top, strings.hang(wanted))
 }
 
 fn report(exit_code: u8, message: Str) -> u8 {

@@ -200,6 +200,40 @@ test "a refusal says that the longer rods went to other arms, whoever chose them
   })
 }
 
+const tall_pair = """
+  piece wren: 10 g, 100 mm, 60 mm tall
+  piece robin: 10 g, 100 mm, 80 mm tall
+  rod oak: 130 mm, 6 g
+  arm top: wren, robin
+
+  """
+
+test "a plan with heights has its strings listed" with scenarios {
+  stdout = """
+    DRILLING LIST
+    The mobile weighs 26 g, and turns in a circle 210 mm across.
+    Holes are at least 10 mm from an end, and 10 mm from each other.
+    Things on the same level pass at least 10 mm apart.
+    Mark one end of each rod, and measure from it to the center of each hole.
+
+    1. Arm top, on level 0: use rod oak (130 mm, 6 g)
+       10 mm  drill  for wren (10 g)
+       65 mm  drill  BALANCE POINT, hangs from the ceiling
+      120 mm  drill  for robin (10 g)
+      Check (g x mm): 10 x 55 = 10 x 55
+
+    STRINGS
+    The mobile reaches 140 mm below the ceiling, and takes 330 mm of string.
+      arm top to wren: cut 110 mm, tie at 30 mm
+      arm top to robin: cut 110 mm, tie at 30 mm
+      the ceiling to arm top: cut 110 mm, tie at 30 mm
+
+    """
+  with_tool(() => {
+    expect run_command("", input: tall_pair) == CommandResult { stdout }
+  })
+}
+
 test "a plan that can't be read exits with 2, and says why" with scenarios {
   with_tool(() => {
     expect run_command("x") == refusal(2, "\"x\": no such file or folder")

@@ -2,8 +2,9 @@
 import ./measures { Length, Milligrams, Millimeters, Weight }
 import ./rules
 
-// A piece's width is that of the circle that it sweeps as it turns on its string.
-pub data Piece { name: Text, weight: Weight, width: Length }
+// A piece's width is that of the circle that it sweeps as it turns on its string. Its height runs
+// from where the string meets it to its lowest point.
+pub data Piece { name: Text, weight: Weight, width: Length, height: Length? = none }
 
 // A rod's weight is spread evenly along it.
 pub data Rod { name: Text, weight: Weight, length: Length }
@@ -15,6 +16,9 @@ pub data Limits {
   clearance: Length = 10,
   max_counterweight: Milligrams = 5_000,
 }
+
+// How the maker ties strings. The allowance is for each of a string's two knots.
+pub data StringSettings { shortest: Length = 30, knot_allowance: Millimeters = 40 }
 
 pub data Counterweight { mark: Millimeters, weight: Weight }
 
@@ -42,6 +46,13 @@ pub fn Arm.bottom_up(self) -> List<read Arm> {
 
   arms.push(self)
   arms
+}
+
+pub fn Part.name(self) -> Str {
+  match self {
+    :piece(piece) => piece.name
+    :arm(arm) => arm.name
+  }
 }
 
 // The pull on the part's string, in milligrams.

@@ -1,6 +1,6 @@
 // What the maker asks for: what hangs from what, and the rods to make it from.
 import ./entries { ArmEntry, Entries, Located, Mistake, name_key }
-import ./mobile { Limits, Piece, Rod }
+import ./mobile { Limits, Piece, Rod, StringSettings }
 
 // The search and the checks recurse once for each part, so this keeps them inside the stack.
 const max_parts = 1_000
@@ -11,6 +11,8 @@ pub type PlannedPart = piece(Piece) | arm(Size)
 // `rod` is a position in the plan's `rods`, or none if any rod will do.
 pub data PlannedArm { name: Text, rod: Size?, parts: List<PlannedPart> }
 
+pub data PlannedStrings { settings: StringSettings }
+
 pub data Plan {
   // Arms with fewer parts below them come first, and so get first pick of the short rods. That also
   // puts each arm after all that hangs from it, and the top one last.
@@ -18,6 +20,7 @@ pub data Plan {
   rods: List<Rod>,
   spare_pieces: List<Piece>,
   limits: Limits,
+  strings: PlannedStrings? = none,  // This is none if the strings aren't to be listed.
 }
 
 pub fn read(text: Str) -> Plan {
@@ -38,7 +41,22 @@ pub fn read(text: Str) -> Plan {
     rods: listed.rods.map(rod => rod.entry),
     spare_pieces: listed.pieces.map(it => it.entry).filter(it => not names.is_hung(it.name)),
     limits: listed.limits,
+    strings: plan_strings(listed, names),
   }
+}
+
+fn plan_strings(listed: Entries, names: Names) -> PlannedStrings? {
+  has_a_height =
+    listed.pieces.any(it => it.entry.height is not none and names.is_hung(it.entry.name))
+  if not has_a_height { return none }
+
+  unmeasured =
+    listed.pieces.first_where(it => it.entry.height is none and names.is_hung(it.entry.name))
+  if unmeasured is some(piece) {
+    fail Mistake { line: piece.line, message: "piece `{piece.entry.name}` has no height" }
+  }
+
+  PlannedStrings { settings: StringSettings {} }
 }
 
 // What each name stands for, and the line that has used it so far.

@@ -57,3 +57,15 @@ test "a damaged file is read or refused, with no panic" (position: u16, new_byte
   if new_byte is some(byte) { input[index] = byte } else { input.truncate(index) }
   _ = read(input.utf8_lossy()) catch e { expect not e.message.is_empty() }
 }
+
+const tall_piece = "piece c: 1 g, 1 mm, 9 mm tall\n"
+
+test "if one piece in the mobile has a height, the first in the file that has none is a mistake" {
+  expect mistake_in(tall_piece + "arm top: c, B, A") == "1: piece `a` has no height"
+  expect mistake_in(tall_piece + "arm top: c, b") == "2: piece `b` has no height"
+}
+
+test "a piece that isn't hung needs no height, and its height doesn't ask for the strings" {
+  expect read(stock + tall_piece + "arm top: c").strings is not none
+  expect read(stock + tall_piece + "arm top: a, b").strings is none
+}

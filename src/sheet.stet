@@ -4,6 +4,7 @@ import ./measures { grams, in_thousands }
 import ./mobile { Arm, Limits, Part }
 import ./plan { Plan }
 import ./rules
+import ./strings { Hanging, Lengths }
 
 // An arm and where it hangs. The top arm is on level 0.
 type Step { arm: read Arm, above: Str?, level: Int }
@@ -12,14 +13,14 @@ type Step { arm: read Arm, above: Str?, level: Int }
 type Mark { at: Int, purpose: Purpose }
 type Purpose = hole(part: read Part, weight: Int) | balance_point | counterweight(weight: Int)
 
-pub fn write(plan: Plan, top: Arm) -> Text {
+pub fn write(plan: Plan, top: Arm, hanging: Hanging?) -> Text {
   proved require rules.are_kept(:arm(top), plan.limits)
 
   steps = bottom_up(top, none, 0)
   proof rules.every_arm_hangs_level(top, plan.limits)
   var sections: List<Text> = [heading(plan, top)]
   for index, step in steps { sections.push(instructions(index + 1, step)) }
-  sections.push(closing(plan, steps))
+  sections.push(stringing(top, steps, hanging) + leftovers(plan, steps))
   sections.join("\n")
 }
 
@@ -182,8 +183,37 @@ fn Pull.term(self) -> Text {
   "{in_thousands(@weight)} x {in_thousands(500 * @halves.abs())}"
 }
 
-fn closing(plan: Plan, steps: [Step]) -> Text {
-  var text = "Cut the strings so that each level hangs clear below the one above it.\n"
+type StringRow { ends: Text, lengths: Lengths }
+
+fn stringing(top: Arm, steps: [Step], worked_out: Hanging?) -> Text {
+  hanging = worked_out
+    else return "Cut the strings so that each level hangs clear below the one above it.\n"
+
+  var rows = steps.flat_map(step => step.arm.hangers.map(hanger => StringRow {
+    ends: "arm {step.arm.name} to {name_of(hanger.part)}",
+    lengths: hanging.string_for(hanger.part.name()),
+  }))
+
+  rows.push(StringRow {
+    ends: "the ceiling to arm {top.name}",
+    lengths: hanging.string_for(top.name),
+  })
+
+  total = rows.sum(row => row.lengths.cut)
+  var text = """
+    STRINGS
+    The mobile reaches {hanging.reach()} mm below the ceiling, and takes {total} mm of string.
+
+    """
+  for row in rows {
+    text.add("  {row.ends}: cut {row.lengths.cut} mm, tie at {row.lengths.tied} mm\n")
+  }
+
+  text
+}
+
+fn leftovers(plan: Plan, steps: [Step]) -> Text {
+  var text = ""
   used = Set.of(steps.map(step => step.arm.rod.name))
   spare_rods = plan.rods.map(rod => rod.name).filter(name => not used.has(name))
   if not spare_rods.is_empty() { text.add("Rods left over: {spare_rods.join(", ")}\n") }
