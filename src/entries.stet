@@ -1,7 +1,7 @@
 // Reads the lines of a plan file, each by itself. A line has the form `KIND NAME: VALUE, VALUE`.
 import unicode
 import ./measures { Length, grams, max_milligrams, max_millimeters }
-import ./mobile { Limits, Piece, Rod }
+import ./mobile { Limits, Piece, Rod, StringSettings }
 
 // `line` is none for a mistake in the plan as a whole.
 pub data Mistake { line: Int?, message: Text }
@@ -18,15 +18,20 @@ pub data Entries {
   rods: List<Located<Rod>> = [],
   arms: List<Located<ArmEntry>> = [],
   limits: Limits = Limits {},
+  string_settings: StringSettings = StringSettings {},
+  asks_for_strings: Bool = false,  // Some line is about the strings, even if it sets a default.
 }
 
 type BadLine { message: Text }
 
-table Setting       | words: Str {
-  end_margin        | "end margin"
-  hole_spacing      | "hole spacing"
-  clearance         | "clearance"
-  max_counterweight | "max counterweight"
+table Setting       | words: Str          | is_about_strings: Bool {
+  end_margin        | "end margin"        | false
+  hole_spacing      | "hole spacing"      | false
+  clearance         | "clearance"         | false
+  max_counterweight | "max counterweight" | false
+  shortest_string   | "shortest string"   | true
+  knot_allowance    | "knot allowance"    | true
+  max_drop          | "max drop"          | true
 }
 
 pub fn read(text: Str) -> Entries {
@@ -103,7 +108,12 @@ fn Entries.set(edit self, setting: Setting, value: Str) {
     :hole_spacing => @limits.hole_spacing = read_length(value, least: 1)
     :clearance => @limits.clearance = read_length(value, least: 1)
     :max_counterweight => @limits.max_counterweight = read_weight(value, least: 0)
+    :shortest_string => @string_settings.shortest = read_length(value, least: 1)
+    :knot_allowance => @string_settings.knot_allowance = read_length(value, least: 0)
+    :max_drop => @string_settings.max_drop = read_length(value, least: 1)
   }
+
+  if setting.is_about_strings { @asks_for_strings = true }
 }
 
 fn read_piece(name: Str, values: Str) -> Piece {

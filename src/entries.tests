@@ -98,3 +98,15 @@ test "only a piece has a height, which comes after its weight and width and says
   expect mistake_in("piece a: 5 g, 6 mm tall")
     == "1: expected whole millimeters from 1 mm to 10000 mm, but found `6 mm tall`"
 }
+
+test "the settings for strings are read like the others" {
+  entries = read("Shortest  String: 5MM\nknot allowance: 0 mm\nmax drop: 10000 mm")
+  expect entries.string_settings
+    == StringSettings { shortest: 5, knot_allowance: 0, max_drop: 10_000 }
+
+  (words, least) = each(("shortest string", 1), ("knot allowance", 0), ("max drop", 1))
+  length = each(least - 1, 10_001)
+  expect mistake_in("{words}: {length} mm")
+    == "1: expected whole millimeters from {least} mm to 10000 mm, but found `{length} mm`"
+  expect mistake_in("{words}: 9 mm\n{words}: 9 mm") == "2: {words} is set twice"
+}

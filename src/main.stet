@@ -9,7 +9,7 @@ import ./entries { Mistake }
 import ./plan
 import ./rules
 import ./sheet
-import ./strings
+import ./strings { NoStrings }
 
 // No drilling list is written for a mobile that breaks a rule.
 claim before sheet.write(wanted, top, _) { rules.are_kept(:arm(top), wanted.limits) }
@@ -78,6 +78,7 @@ fn main() -> u8 {
     return match e {
       Mistake(mistake) => report(bad_input, mistake.explain())
       NoDesign(reason) => report(cannot_be_made, reason.explain())
+      NoStrings(reason) => report(cannot_be_made, reason.explain())
     }
   }
 

@@ -234,6 +234,85 @@ test "a plan with heights has its strings listed" with scenarios {
   })
 }
 
+const tall_emu = """
+  piece wren: 10 g, 40 mm, 35 mm tall
+  piece robin: 10 g, 40 mm, 50 mm tall
+  piece emu: 22 g, 100 mm, 120 mm tall
+  rod pine: 70 mm, 2 g
+  rod oak: 200 mm, 6 g
+  arm low: wren, robin
+  arm top: low, emu
+
+  """
+
+const tall_emu_drilling = """
+  DRILLING LIST
+  The mobile weighs 50 g, and turns in a circle 280 mm across.
+  Holes are at least 10 mm from an end, and 10 mm from each other.
+  Things on the same level pass at least 10 mm apart.
+  Mark one end of each rod, and measure from it to the center of each hole.
+
+  1. Arm low, on level 1: use rod pine (70 mm, 2 g)
+    10 mm  drill  for wren (10 g)
+    35 mm  drill  BALANCE POINT, hangs from arm top
+    60 mm  drill  for robin (10 g)
+    Check (g x mm): 10 x 25 = 10 x 25
+
+  2. Arm top, on level 0: use rod oak (200 mm, 6 g)
+     10 mm  drill  for arm low (22 g)
+    100 mm  drill  BALANCE POINT, hangs from the ceiling
+    190 mm  drill  for emu (22 g)
+    Check (g x mm): 22 x 90 = 22 x 90
+
+
+  """
+
+test "the strings follow the settings, and the leftovers come after them" with scenarios {
+  input = tall_emu + """
+    piece owl: 30 g, 70 mm
+    rod stub: 20 mm, 1 g
+    shortest string: 5 mm
+    knot allowance: 0 mm
+    max drop: 195 mm
+    """
+  stdout = tall_emu_drilling + """
+    STRINGS
+    The mobile reaches 195 mm below the ceiling, and takes 285 mm of string.
+      arm low to wren: cut 130 mm, tie at 130 mm
+      arm low to robin: cut 130 mm, tie at 130 mm
+      arm top to arm low: cut 10 mm, tie at 10 mm
+      arm top to emu: cut 10 mm, tie at 10 mm
+      the ceiling to arm top: cut 5 mm, tie at 5 mm
+    Rods left over: stub
+    Pieces that aren't in the plan: owl
+
+    """
+  with_tool(() => {
+    expect run_command("", input: input) == CommandResult { stdout }
+    expect run_command("", input: input.replace("195", "194"))
+      == refusal(1, "the mobile reaches 195 mm below the ceiling, and the max drop is 194 mm")
+  })
+}
+
+test "a missing height comes before a short rod, and a short rod before the drop" with scenarios {
+  unmeasured = """
+    piece owl: 30 g, 70 mm
+    piece wren: 10 g, 100 mm
+    piece robin: 10 g, 100 mm
+    rod oak: 100 mm, 6 g
+    arm top: robin, wren
+    max drop: 900 mm
+    """
+  with_tool(() => {
+    expect run_command("", input: unmeasured) == refusal(2, "line 2: piece `wren` has no height")
+    expect run_command("", input: tall_pair.replace("130", "100") + "max drop: 1 mm") == refusal(
+      1,
+      "found no rod for arm `top`: its parts need at least 130 mm to turn, "
+        + "and the longest rod left for it is 100 mm",
+    )
+  })
+}
+
 test "a plan that can't be read exits with 2, and says why" with scenarios {
   with_tool(() => {
     expect run_command("x") == refusal(2, "\"x\": no such file or folder")

@@ -18,7 +18,11 @@ pub data Limits {
 }
 
 // How the maker ties strings. The allowance is for each of a string's two knots.
-pub data StringSettings { shortest: Length = 30, knot_allowance: Millimeters = 40 }
+pub data StringSettings {
+  shortest: Length = 30,
+  knot_allowance: Millimeters = 40,
+  max_drop: Length? = none,
+}
 
 pub data Counterweight { mark: Millimeters, weight: Weight }
 

@@ -48,7 +48,7 @@ pub fn read(text: Str) -> Plan {
 fn plan_strings(listed: Entries, names: Names) -> PlannedStrings? {
   has_a_height =
     listed.pieces.any(it => it.entry.height is not none and names.is_hung(it.entry.name))
-  if not has_a_height { return none }
+  if not (listed.asks_for_strings or has_a_height) { return none }
 
   unmeasured =
     listed.pieces.first_where(it => it.entry.height is none and names.is_hung(it.entry.name))
@@ -56,7 +56,7 @@ fn plan_strings(listed: Entries, names: Names) -> PlannedStrings? {
     fail Mistake { line: piece.line, message: "piece `{piece.entry.name}` has no height" }
   }
 
-  PlannedStrings { settings: StringSettings {} }
+  PlannedStrings { settings: listed.string_settings }
 }
 
 // What each name stands for, and the line that has used it so far.

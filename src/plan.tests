@@ -69,3 +69,8 @@ test "a piece that isn't hung needs no height, and its height doesn't ask for th
   expect read(stock + tall_piece + "arm top: c").strings is not none
   expect read(stock + tall_piece + "arm top: a, b").strings is none
 }
+
+test "any line about the strings calls for heights, even one that only repeats a default" {
+  line = each("shortest string: 30 mm", "knot allowance: 40 mm", "max drop: 900 mm")
+  expect mistake_in("arm top: b\n{line}") == "2: piece `b` has no height"
+}

@@ -13,10 +13,25 @@ pub data Hanging {
   depths: List<Int>,
 }
 
+pub type NoStrings = too_low(reach: Int, max_drop: Int)
+
+pub fn NoStrings.explain(self) -> Text {
+  match self {
+    :too_low(reach, max_drop) =>
+      "the mobile reaches {reach} mm below the ceiling, and the max drop is {max_drop} mm"
+  }
+}
+
 // Hangs everything as high as it can go. Returns none if the plan doesn't ask for its strings.
 pub fn hang(plan: Plan) -> Hanging? {
   wanted = try plan.strings
-  Hanging(levels.top_down(plan), plan.limits.clearance, wanted.settings)
+  hanging = Hanging(levels.top_down(plan), plan.limits.clearance, wanted.settings)
+  reach = hanging.reach()
+  if wanted.settings.max_drop is some(max_drop) and reach > max_drop {
+    fail NoStrings.too_low(reach, max_drop)
+  }
+
+  hanging
 }
 
 fn Hanging.new(take things: List<Thing>, clearance: Length, settings: StringSettings) -> Hanging {
