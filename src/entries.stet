@@ -11,12 +11,14 @@ pub fn Mistake.explain(self) -> Text {
 }
 
 pub data ArmEntry { name: Text, rod: Text?, parts: List<Text> }
+pub data ChosenString { name: Text, length: Length }
 pub data Located<T> { line: Int, entry: T }
 
 pub data Entries {
   pieces: List<Located<Piece>> = [],
   rods: List<Located<Rod>> = [],
   arms: List<Located<ArmEntry>> = [],
+  chosen_strings: List<Located<ChosenString>> = [],
   limits: Limits = Limits {},
   string_settings: StringSettings = StringSettings {},
   asks_for_strings: Bool = false,  // Some line is about the strings, even if it sets a default.
@@ -95,9 +97,15 @@ fn Entries.add(edit self, content: Str, line: Int, edit settings: Set<Setting>) 
       @rods.push(Located { line, entry: Rod { name: read_name(rest else ""), weight, length } })
     }
     "arm" => @arms.push(Located { line, entry: read_arm(rest else "", values) })
+    "string" => {
+      name = read_name(rest else "")
+      length = read_length(values.trim(), least: 1)
+      @chosen_strings.push(Located { line, entry: ChosenString { name, length } })
+      @asks_for_strings = true
+    }
     else => {
       known = Setting.all.map(it => it.words).join(", ")
-      fail BadLine { message: "a line has to begin with one of: piece, rod, arm, {known}" }
+      fail BadLine { message: "a line has to begin with one of: piece, rod, arm, {known}, string" }
     }
   }
 }

@@ -110,3 +110,13 @@ test "the settings for strings are read like the others" {
     == "1: expected whole millimeters from {least} mm to 10000 mm, but found `{length} mm`"
   expect mistake_in("{words}: 9 mm\n{words}: 9 mm") == "2: {words} is set twice"
 }
+
+test "a string line has a name and a length" {
+  expect read("STRING  bird on a wire :120MM").chosen_strings
+    == [Located { line: 1, entry: ChosenString { name: "bird on a wire", length: 120 } }]
+  expect mistake_in("string: 120 mm") == "1: a name is missing"
+
+  length = each("0 mm", "10001 mm", "120", "40 mm, 50 mm")
+  expect mistake_in("string a: {length}")
+    == "1: expected whole millimeters from 1 mm to 10000 mm, but found `{length}`"
+}

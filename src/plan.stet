@@ -1,5 +1,5 @@
 // What the maker asks for: what hangs from what, and the rods to make it from.
-import ./entries { ArmEntry, Entries, Located, Mistake, name_key }
+import ./entries { ArmEntry, ChosenString, Entries, Located, Mistake, name_key }
 import ./mobile { Limits, Piece, Rod, StringSettings }
 
 // The search and the checks recurse once for each part, so this keeps them inside the stack.
@@ -11,7 +11,8 @@ pub type PlannedPart = piece(Piece) | arm(Size)
 // `rod` is a position in the plan's `rods`, or none if any rod will do.
 pub data PlannedArm { name: Text, rod: Size?, parts: List<PlannedPart> }
 
-pub data PlannedStrings { settings: StringSettings }
+// The chosen strings are in the file's order, with each name spelled as its piece or arm spells it.
+pub data PlannedStrings { settings: StringSettings, chosen: List<ChosenString> }
 
 pub data Plan {
   // Arms with fewer parts below them come first, and so get first pick of the short rods. That also
@@ -43,20 +44,6 @@ pub fn read(text: Str) -> Plan {
     limits: listed.limits,
     strings: plan_strings(listed, names),
   }
-}
-
-fn plan_strings(listed: Entries, names: Names) -> PlannedStrings? {
-  has_a_height =
-    listed.pieces.any(it => it.entry.height is not none and names.is_hung(it.entry.name))
-  if not (listed.asks_for_strings or has_a_height) { return none }
-
-  unmeasured =
-    listed.pieces.first_where(it => it.entry.height is none and names.is_hung(it.entry.name))
-  if unmeasured is some(piece) {
-    fail Mistake { line: piece.line, message: "piece `{piece.entry.name}` has no height" }
-  }
-
-  PlannedStrings { settings: listed.string_settings }
 }
 
 // What each name stands for, and the line that has used it so far.
@@ -115,9 +102,14 @@ fn Names.reserve(edit self, line: Int, name: Str) -> Size {
   rod
 }
 
+fn Names.part_named(self, line: Int, name: Str) -> PlannedPart {
+  @parts.get(name_key(name))
+    else fail Mistake { line, message: "no piece or arm is named `{name}`" }
+}
+
 fn Names.hang(edit self, line: Int, name: Str) -> PlannedPart {
   key = name_key(name)
-  part = @parts.get(key) else fail Mistake { line, message: "no piece or arm is named `{name}`" }
+  part = @part_named(line, name)
   if @hung.get(key) is some(earlier) {
     fail Mistake { line, message: "`{name}` is already hung on line {earlier}" }
   }
@@ -175,4 +167,55 @@ fn smallest_first(arms: [PlannedArm], sizes: [Int]) -> List<PlannedArm> {
   }
 
   ordered
+}
+
+fn plan_strings(listed: Entries, names: Names) -> PlannedStrings? {
+  has_a_height =
+    listed.pieces.any(it => it.entry.height is not none and names.is_hung(it.entry.name))
+  if not (listed.asks_for_strings or has_a_height) { return none }
+
+  unmeasured =
+    listed.pieces.first_where(it => it.entry.height is none and names.is_hung(it.entry.name))
+
+  var chosen = List<Located<ChosenString>>()
+  for string in listed.chosen_strings {
+    // The mistake on the earliest line is the one to report.
+    if unmeasured is some(piece) and piece.line < string.line { break }
+    chosen.push(resolve_string(string, chosen, listed, names))
+  }
+
+  if unmeasured is some(piece) {
+    fail Mistake { line: piece.line, message: "piece `{piece.entry.name}` has no height" }
+  }
+
+  PlannedStrings { settings: listed.string_settings, chosen: chosen.map(it => it.entry) }
+}
+
+fn resolve_string(
+  string: Located<ChosenString>,
+  earlier: [Located<ChosenString>],
+  listed: Entries,
+  names: Names,
+) -> Located<ChosenString> {
+  line = string.line
+  ChosenString { name, length } = string.entry
+  own_name: Text = match names.part_named(line, name) {
+    :arm(at) => listed.arms[at].entry.name
+    :piece(piece) if names.is_hung(name) => piece.name
+    :piece(_) => fail Mistake { line, message: "piece `{name}` isn't hung, so it has no string" }
+  }
+
+  if earlier.first_where(it => it.entry.name == own_name) is some(other) {
+    fail Mistake { line, message: "the string for `{name}` is already chosen on line {other.line}" }
+  }
+
+  shortest = listed.string_settings.shortest
+  if length < shortest {
+    fail Mistake {
+      line,
+      message: "{length} mm is under the shortest string, which is {shortest} mm",
+    }
+  }
+
+  Located { line, entry: ChosenString { name: own_name, length } }
 }

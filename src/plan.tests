@@ -71,6 +71,26 @@ test "a piece that isn't hung needs no height, and its height doesn't ask for th
 }
 
 test "any line about the strings calls for heights, even one that only repeats a default" {
-  line = each("shortest string: 30 mm", "knot allowance: 40 mm", "max drop: 900 mm")
+  line =
+    each("shortest string: 30 mm", "knot allowance: 40 mm", "max drop: 900 mm", "string b: 30 mm")
   expect mistake_in("arm top: b\n{line}") == "2: piece `b` has no height"
+}
+
+test "a string is chosen once, for something in the mobile, and is no shorter than the shortest" {
+  mobile = tall_piece + "arm Top: c\n"
+  expect mistake_in(mobile + "string r: 50 mm") == "6: no piece or arm is named `r`"
+  expect mistake_in(mobile + "string a: 50 mm") == "6: piece `a` isn't hung, so it has no string"
+  expect mistake_in(mobile + "string c: 50 mm\nstring C: 50 mm")
+    == "7: the string for `C` is already chosen on line 6"
+  expect mistake_in(mobile + "string top: 29 mm")
+    == "6: 29 mm is under the shortest string, which is 30 mm"
+  expect read(stock + mobile + "string TOP: 29 mm\nshortest string: 29 mm").strings?.chosen
+    == [ChosenString { name: "Top", length: 29 }]
+}
+
+test "of a missing height and a bad string line, the earlier one is reported" {
+  expect mistake_in("arm top: d\npiece d: 1 g, 1 mm\nstring x: 50 mm")
+    == "5: piece `d` has no height"
+  expect mistake_in("arm top: d\nstring x: 50 mm\npiece d: 1 g, 1 mm")
+    == "5: no piece or arm is named `x`"
 }
