@@ -6,6 +6,7 @@ import ./effort { Effort }
 import ./maker { Project }
 import ./row { Load, Row }
 import ./small_rods { SmallRod }
+import ./stringer { Stringer }
 
 const two_arms = """
   piece wren: 25 g, 40 mm
@@ -539,6 +540,32 @@ test "an untidy plan that chooses its own rods gets the mobile that was meant" {
   }
 
   expect made > 200
+}
+
+test "the strings are listed or refused as the model says, and change nothing else" {
+  set_time_limit(120s)
+  var listed = 0, refused = 0
+  for seed in 0..600 {
+    project = Project(seed, :real)
+    var rng = random.new(u64(seed + 1_000_000))
+    model = Stringer(project.arms, project.clearance, edit rng)
+    strung = model.add_to(project.plan_file())
+    plain = drilling_list(project.plan_file()) catch NoDesign(reason) {
+      expect drilling_list(strung) fails NoDesign(same) and same == reason
+      continue
+    }
+
+    if model.refusal() is some(message) {
+      expect drilling_list(strung) fails NoStrings(reason) and reason.explain() == message
+      refused += 1
+    } else {
+      advice = "Cut the strings so that each level hangs clear below the one above it.\n"
+      expect drilling_list(strung) == plain.replace(advice, model.section())
+      listed += 1
+    }
+  }
+
+  expect listed > 100 and refused > 100
 }
 
 // A refusal for want of length: "found no rod for arm `ARM`: LEAD LENGTH mm to turn, and RODS".

@@ -11,11 +11,11 @@ data Wood { weight: Int, size: Int }
 pub type Project {
   pieces: Map<Text, Wood> = Map(),
   rods: Map<Text, Wood> = Map(),
-  arms: Map<Text, List<Text>> = Map(),
+  pub readonly arms: Map<Text, List<Text>> = Map(),
   chosen_rods: Map<Text, Text> = Map(),
   margin: Int,
   spacing: Int,
-  clearance: Int,
+  pub readonly clearance: Int,
   max_counterweight: Int,
 }
 

@@ -40,6 +40,16 @@ rod r: 10000 mm, 100000 g
 arm top: a, b
 PLAN
 
+# The deepest mobile, with every string chosen at the greatest length, from the bottom up.
+{
+  fine_limits
+  printf 'piece a0: 1 g, 1 mm, 10000 mm tall\nknot allowance: 10000 mm\n'
+  seq 999 | awk '{ print "rod r" $1 ": 10000 mm, 100 g\narm a" $1 ": a" $1 - 1 }'
+  seq 0 999 | awk '{ print "string a" $1 ": 10000 mm" }'
+} | expect_holes 1998
+grep -qF 'reaches 10010000 mm below the ceiling, and takes 30000000 mm of string' list \
+  || { echo "the longest strings came to: $(grep reaches list)"; exit 1; }
+
 # A search that would take far too long stops by itself, says so, and lists nothing.
 code=0
 "$PROGRAM" > list 2> err <<PLAN || code=$?
