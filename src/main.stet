@@ -24,6 +24,11 @@ claim before sheet.write(wanted, top, _) {
   last plan.read returned wanted and rules.is_as_planned(top, wanted)
 }
 
+// Nor with strings that break a rule or hang lower than they need to, nor without those asked for.
+claim before sheet.write(wanted, _, worked_out) {
+  if worked_out is some(hanging) { hanging.is_right_for(wanted) } else { wanted.strings is none }
+}
+
 // What's printed is the example or that list, unchanged. Only --help is printed in another way.
 claim before print(text) {
   text == example_plan or (last sheet.write returned list and text == list.bytes)

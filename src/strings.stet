@@ -1,9 +1,15 @@
 // Works out the strings, from how deep each thing has to hang. A thing's depth is how far its top
 // is below the ceiling.
+part proofs/strings
+
+import ./entries { ChosenString }
 import ./levels { Thing, position_of }
 import ./measures { Length }
 import ./mobile { StringSettings }
 import ./plan { Plan }
+import ./string_rules {
+  are_kept, is_no_lower, levels_are_clear, named, stays_within, support_depth, tied_length,
+}
 
 // `chosen` and `depths` each have an item for every thing.
 pub data Hanging {
@@ -12,6 +18,24 @@ pub data Hanging {
   settings: StringSettings,
   chosen: List<Length?>,
   depths: List<Int>,
+}
+
+spec fn Hanging.is_for(self, plan: Plan) -> Bool {
+  levels.is_top_down(@things)
+    and levels.are_as_planned(@things, plan)
+    and @clearance == plan.limits.clearance
+    and plan.strings?.settings == @settings
+}
+
+// It keeps all the rules for the plan's strings, and nothing could hang higher within them.
+pub spec fn Hanging.is_right_for(self, plan: Plan) -> Bool {
+  plan.strings is some(wanted)
+    and @is_for(plan)
+    and are_kept(@things, @depths, wanted.chosen, plan)
+    and (if wanted.settings.max_drop is some(drop) { stays_within(drop, @things, @depths) })
+    and every other: List<Int> {
+      if are_kept(@things, other, wanted.chosen, plan) { is_no_lower(@depths, other) }
+    }
 }
 
 pub type NoStrings = not_clear(name: Text) | too_low(reach: Int, max_drop: Int)
@@ -26,22 +50,57 @@ pub fn NoStrings.explain(self) -> Text {
 
 // Hangs everything as high as it can go. Returns none if the plan doesn't ask for its strings.
 pub fn hang(plan: Plan) -> Hanging? {
-  wanted = try plan.strings
-  var hanging = Hanging(levels.top_down(plan), plan.limits.clearance, wanted.settings)
-  for string in wanted.chosen {
-    at = position_of(hanging.things, string.name)
-    if not hanging.tie(at, string.length) { fail NoStrings.not_clear(string.name) }
+  claim if succeeds {
+    if result is some(hanging) { hanging.is_right_for(plan) } else { plan.strings is none }
   }
 
+  claim if fails NoStrings.not_clear(name) {
+    string_rules.is_first_to_clash(name, levels.top_down(plan), plan)
+  }
+
+  claim if fails NoStrings.too_low(reach, max_drop) {
+    plan.strings?.settings.max_drop is some(allowed)
+      and allowed == max_drop
+      and reach > max_drop
+      and string_rules.is_least_reach(reach, levels.top_down(plan), plan)
+  }
+
+  wanted = try plan.strings
+  var hanging = Hanging(levels.top_down(plan), plan.limits.clearance, wanted.settings)
+  spec things = hanging.things
+  prove things == levels.top_down(plan)
+  for count, string in wanted.chosen {
+    invariant hanging.things == things and hanging.is_for(plan)
+    invariant hanging.is_settled() and hanging.has_tied(wanted.chosen[..count])
+
+    proof keeps_the_rules(hanging, wanted.chosen[..count], plan)
+    at = position_of(hanging.things, string.name)
+    if not hanging.tie(at, string.length) {
+      proof allows_all_that_the_rules_do(hanging, wanted.chosen[..count + 1], plan)
+      prove string_rules.can_be_kept(wanted.chosen[..count], things, plan)
+      prove not string_rules.can_be_kept(wanted.chosen[..count + 1], things, plan)
+      prove string_rules.is_first_to_clash(string.name, things, plan)
+      fail NoStrings.not_clear(string.name)
+    }
+  }
+
+  proof keeps_the_rules(hanging, wanted.chosen, plan)
+  proof allows_all_that_the_rules_do(hanging, wanted.chosen, plan)
   reach = hanging.reach()
   if wanted.settings.max_drop is some(max_drop) and reach > max_drop {
+    prove string_rules.can_stay_within(reach, things, plan)
+    prove not string_rules.can_stay_within(reach - 1, things, plan)
     fail NoStrings.too_low(reach, max_drop)
   }
 
   hanging
 }
 
-fn Hanging.new(take things: List<Thing>, clearance: Length, settings: StringSettings) -> Hanging {
+fn Hanging.new(things: [Thing], clearance: Length, settings: StringSettings) -> Hanging {
+  proved require levels.is_top_down(things)
+  claim result.things == things and result.clearance == clearance and result.settings == settings
+  claim result.is_settled() and every length in result.chosen { length is none }
+
   depths = List.filled(things.size, 0)
   chosen = List<Length?>.filled(things.size, none)
   var hanging = Hanging { things, clearance, settings, chosen, depths }
@@ -52,10 +111,26 @@ fn Hanging.new(take things: List<Thing>, clearance: Length, settings: StringSett
 // Ties one more string at a chosen length, and lowers whatever has to give way. Returns false if no
 // depths would keep it along with those that are tied already.
 fn Hanging.tie(edit self, at: Size, length: Length) -> Bool {
+  proved require @is_settled()
+  require at < @chosen.size, @chosen[at] is none, length >= @settings.shortest
+  claim @is_well_formed() and @chosen == (old @chosen).with_item_at(at, length)
+  claim if result {
+    @is_settled()
+  } else {
+    every other: List<Int> { not @allows(other) }
+  }
+
+  spec start = self
   upper_end = @support_depth(at)
   lower_end = @depths[at]
   @chosen[at] = length
+  prove every other: List<Int> {
+    if @allows(other) { start.allows(other) }
+  }
+
   loop {
+    invariant @is_well_formed() and @is_highest()
+
     before = copy @depths
     @let_arms_down()
     @lower_to_clear()
@@ -63,13 +138,28 @@ fn Hanging.tie(edit self, at: Size, length: Length) -> Bool {
 
     // One end of the string may have to move. If that has pushed the other end down too, the two
     // would chase each other for ever.
-    if @support_depth(at) > upper_end and @depths[at] > lower_end { return false }
+    if @support_depth(at) > upper_end and @depths[at] > lower_end {
+      prove every other: List<Int> { not @allows(other) } by {
+        if @allows(other) { one_end_can_stay(start, self, at, length, other) }
+      }
+
+      return false
+    }
   }
 }
 
 // A chosen string can't be made longer, so its arm has to come down to it.
 fn Hanging.let_arms_down(edit self) {
+  proved require @is_well_formed(), @is_highest()
+  claim is_no_lower(old @depths, @depths) and @is_highest()
+  claim are_short_enough(@depths, @things, @chosen)
+
   for at, thing in reverse @things {
+    invariant is_no_lower(old @depths, @depths) and @is_highest()
+    invariant every done in max(at, 1)..@things.size {
+      if @chosen[done] is some(length) { tied_length(done, @things, @depths) <= length }
+    }
+
     if @chosen[at] is some(length) and thing.above is some(rod) {
       @depths[rod] = max(@depths[rod], @depths[at] - length)
     }
@@ -78,8 +168,35 @@ fn Hanging.let_arms_down(edit self) {
 
 // Lowers each thing to the end of its string, and until it's clear of the levels above it.
 fn Hanging.lower_to_clear(edit self) {
+  proved require @is_well_formed(), @is_highest()
+  claim is_no_lower(old @depths, @depths) and @is_highest()
+  claim levels_are_clear(@things, @depths, @clearance)
+  claim are_long_enough(@depths, @things, @chosen, @settings.shortest)
+
   var lowest_point = 0, clear_depth = 0
   for at, thing in @things {
+    invariant is_no_lower(old @depths, @depths) and @is_highest()
+    invariant are_long_enough(@depths, @things, @chosen[..at], @settings.shortest)
+    invariant every i in 0..at {
+      bottom = @depths[i] + @things[i].height
+      bottom <= lowest_point
+        and (if @things[i].level < @things[at - 1].level { bottom + @clearance <= clear_depth })
+        and every j in 0..at {
+          if @things[i].level < @things[j].level { bottom + @clearance <= @depths[j] }
+        }
+    }
+
+    invariant if at == 0 {
+      lowest_point == 0
+    } else {
+      any i in 0..at { lowest_point == @depths[i] + @things[i].height }
+    }
+
+    invariant clear_depth == 0 or any i in 0..at {
+      @things[i].level < @things[at - 1].level
+        and clear_depth == @depths[i] + @things[i].height + @clearance
+    }
+
     if at > 0 and thing.level > @things[at - 1].level { clear_depth = lowest_point + @clearance }
     string_end = @support_depth(at) + (@chosen[at] else @settings.shortest)
     @depths[at] = max(@depths[at], max(string_end, clear_depth))
@@ -94,6 +211,9 @@ fn Hanging.support_depth(self, at: Size) -> Int {
 
 // How far the lowest point is below the ceiling.
 pub fn Hanging.reach(self) -> Int {
+  claim if @is_well_formed() { stays_within(result, @things, @depths) }
+  claim result == 0 or not stays_within(result - 1, @things, @depths)
+
   var lowest_point = 0
   for at, thing in @things { lowest_point = max(lowest_point, @depths[at] + thing.height) }
   lowest_point
@@ -102,6 +222,9 @@ pub fn Hanging.reach(self) -> Int {
 pub data Lengths { tied: Int, cut: Int }
 
 pub fn Hanging.string_for(self, name: Str) -> Lengths {
+  claim result.tied == tied_length(named(name, @things), @things, @depths)
+  claim result.cut - result.tied == 2 * @settings.knot_allowance
+
   at = position_of(@things, name)
   tied = @depths[at] - @support_depth(at)
   Lengths { tied, cut: tied + 2 * @settings.knot_allowance }

@@ -1,0 +1,112 @@
+// What it means for the strings to be right. Nothing here runs. The rules are about the depth of
+// each thing's top below the ceiling, which settles the strings' lengths, and which they settle in
+// turn.
+import ./entries { ChosenString }
+import ./levels { Thing }
+import ./plan { Plan }
+
+// The rules that tied strings keep. The max drop is apart, since it's refused in other words.
+pub spec fn are_kept(things: [Thing], depths: [Int], chosen: [ChosenString], plan: Plan) -> Bool {
+  plan.strings is some(wanted)
+    and levels_are_clear(things, depths, plan.limits.clearance)
+    and (every at in 0..things.size { tied_length(at, things, depths) >= wanted.settings.shortest })
+    and every string in chosen {
+      tied_length(named(string.name, things), things, depths) == string.length
+    }
+}
+
+pub spec fn levels_are_clear(things: [Thing], depths: [Int], clearance: Int) -> Bool {
+  depths.size == things.size and every i, upper in things {
+    every j, lower in things {
+      if upper.level < lower.level { depths[j] - (depths[i] + upper.height) >= clearance }
+    }
+  }
+}
+
+pub spec fn stays_within(drop: Int, things: [Thing], depths: [Int]) -> Bool {
+  depths.size == things.size and every at, thing in things { depths[at] + thing.height <= drop }
+}
+
+// The strings that were chosen before this one can all be kept, but not along with it.
+pub spec fn is_first_to_clash(name: Str, things: [Thing], plan: Plan) -> Bool {
+  plan.strings is some(wanted) and any at, string in wanted.chosen {
+    string.name == name
+      and can_be_kept(wanted.chosen[..at], things, plan)
+      and not can_be_kept(wanted.chosen[..at + 1], things, plan)
+  }
+}
+
+pub spec fn can_be_kept(chosen: [ChosenString], things: [Thing], plan: Plan) -> Bool {
+  any depths: List<Int> { are_kept(things, depths, chosen, plan) }
+}
+
+pub spec fn is_least_reach(reach: Int, things: [Thing], plan: Plan) -> Bool {
+  can_stay_within(reach, things, plan) and not can_stay_within(reach - 1, things, plan)
+}
+
+pub spec fn can_stay_within(drop: Int, things: [Thing], plan: Plan) -> Bool {
+  plan.strings is some(wanted) and any depths: List<Int> {
+    are_kept(things, depths, wanted.chosen, plan) and stays_within(drop, things, depths)
+  }
+}
+
+pub spec fn is_no_lower(depths: [Int], other: [Int]) -> Bool {
+  depths.size == other.size and every at, depth in depths { depth <= other[at] }
+}
+
+pub spec fn tied_length(at: Int, things: [Thing], depths: [Int]) -> Int {
+  (depths.get(at) else 0) - support_depth(at, things, depths)
+}
+
+pub spec fn support_depth(at: Int, things: [Thing], depths: [Int]) -> Int {
+  if things.get(at) is some(thing) and thing.above is some(rod) {
+    depths.get(rod) else 0
+  } else {
+    0
+  }
+}
+
+// A name that nothing has gets a position past the end, where no string can be tied.
+pub spec fn named(name: Str, things: [Thing]) -> Int {
+  things.find_where(thing => thing.name == name) else things.size
+}
+
+// The harm that rule 9 guards against: with the strings tied at these lengths, a low rod swings
+// into a higher piece's tail, or any other two things on different levels have wood at the same
+// height.
+pub proof fn levels_never_meet(things: [Thing], depths: [Int], chosen: [ChosenString], plan: Plan) {
+  require levels.is_top_down(things), are_kept(things, depths, chosen, plan)
+
+  spec tied = range_list(0, things.size).map(at => tied_length(at, things, depths))
+  claim every i, one in things {
+    every j, other in things {
+      gap = strings_up_from(j, things, tied) - strings_up_from(i, things, tied)
+      one.level == other.level or gap > one.height or -gap > other.height
+    }
+  }
+
+  prove every at, depth in depths { strings_up_from(at, things, tied) == depth } by {
+    strings_add_up(at, things, depths, tied)
+  }
+}
+
+// The length of all the strings between a thing and the ceiling.
+spec fn strings_up_from(at: Int, things: [Thing], tied: [Int]) -> Int {
+  decreases max(at, 0)
+
+  own = tied.get(at) else 0
+  if things.get(at)?.above is some(rod) and rod < at {
+    own + strings_up_from(rod, things, tied)
+  } else {
+    own
+  }
+}
+
+proof fn strings_add_up(at: Int, things: [Thing], depths: [Int], tied: [Int]) {
+  require levels.is_top_down(things), 0 <= at < things.size, depths.size == things.size
+  require tied == range_list(0, things.size).map(it => tied_length(it, things, depths))
+  claim strings_up_from(at, things, tied) == depths[at]
+  decreases at
+
+  if things[at].above is some(rod) { strings_add_up(rod, things, depths, tied) }
+}
