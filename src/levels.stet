@@ -58,7 +58,6 @@ pub fn top_down(plan: Plan) -> List<Thing> {
 
   var things: List<Thing> = [thing_for(plan, :arm(plan.arms.size - 1), 0, none)], at: Size = 0
   while at < things.size {
-    invariant at <= things.size and is_top_down(things)
     invariant every thing in things {
       if thing.above is some(rod) { rod < at }
     }

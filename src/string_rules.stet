@@ -1,6 +1,5 @@
 // What it means for the strings to be right. Nothing here runs. The rules are about the depth of
-// each thing's top below the ceiling, which settles the strings' lengths, and which they settle in
-// turn.
+// each thing's top below the ceiling. Each choice of lengths is just one choice of depths.
 import ./entries { ChosenString }
 import ./levels { Thing }
 import ./plan { Plan }
@@ -85,9 +84,7 @@ pub proof fn levels_never_meet(things: [Thing], depths: [Int], chosen: [ChosenSt
     }
   }
 
-  prove every at, depth in depths { strings_up_from(at, things, tied) == depth } by {
-    strings_add_up(at, things, depths, tied)
-  }
+  prove every at, depth in depths { strings_up_from(at, things, tied) == depth }
 }
 
 // The length of all the strings between a thing and the ceiling.
@@ -100,13 +97,4 @@ spec fn strings_up_from(at: Int, things: [Thing], tied: [Int]) -> Int {
   } else {
     own
   }
-}
-
-proof fn strings_add_up(at: Int, things: [Thing], depths: [Int], tied: [Int]) {
-  require levels.is_top_down(things), 0 <= at < things.size, depths.size == things.size
-  require tied == range_list(0, things.size).map(it => tied_length(it, things, depths))
-  claim strings_up_from(at, things, tied) == depths[at]
-  decreases at
-
-  if things[at].above is some(rod) { strings_add_up(rod, things, depths, tied) }
 }

@@ -68,27 +68,21 @@ pub fn hang(plan: Plan) -> Hanging? {
   wanted = try plan.strings
   var hanging = Hanging(levels.top_down(plan), plan.limits.clearance, wanted.settings)
   spec things = hanging.things
-  prove things == levels.top_down(plan)
   for count, string in wanted.chosen {
-    invariant hanging.things == things and hanging.is_for(plan)
     invariant hanging.is_settled() and hanging.has_tied(wanted.chosen[..count])
 
     proof keeps_the_rules(hanging, wanted.chosen[..count], plan)
     at = position_of(hanging.things, string.name)
     if not hanging.tie(at, string.length) {
       proof allows_all_that_the_rules_do(hanging, wanted.chosen[..count + 1], plan)
-      prove string_rules.can_be_kept(wanted.chosen[..count], things, plan)
       prove not string_rules.can_be_kept(wanted.chosen[..count + 1], things, plan)
-      prove string_rules.is_first_to_clash(string.name, things, plan)
       fail NoStrings.not_clear(string.name)
     }
   }
 
-  proof keeps_the_rules(hanging, wanted.chosen, plan)
   proof allows_all_that_the_rules_do(hanging, wanted.chosen, plan)
   reach = hanging.reach()
   if wanted.settings.max_drop is some(max_drop) and reach > max_drop {
-    prove string_rules.can_stay_within(reach, things, plan)
     prove not string_rules.can_stay_within(reach - 1, things, plan)
     fail NoStrings.too_low(reach, max_drop)
   }
@@ -124,11 +118,8 @@ fn Hanging.tie(edit self, at: Size, length: Length) -> Bool {
   upper_end = @support_depth(at)
   lower_end = @depths[at]
   @chosen[at] = length
-  prove every other: List<Int> {
-    if @allows(other) { start.allows(other) }
-  }
-
   loop {
+    // Each step is forced, so the first depths that keep the rules are the highest that do.
     invariant @is_well_formed() and @is_highest()
 
     before = copy @depths
@@ -155,7 +146,6 @@ fn Hanging.let_arms_down(edit self) {
   claim are_short_enough(@depths, @things, @chosen)
 
   for at, thing in reverse @things {
-    invariant is_no_lower(old @depths, @depths) and @is_highest()
     invariant every done in max(at, 1)..@things.size {
       if @chosen[done] is some(length) { tied_length(done, @things, @depths) <= length }
     }

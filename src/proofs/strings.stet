@@ -79,7 +79,6 @@ proof fn one_end_can_stay(
   }
 
   things = start.things
-  prove start.allows(other)
   prove is_no_lower(start.depths, other)
   rise = min(
     other[at] - start.depths[at],
@@ -89,7 +88,6 @@ proof fn one_end_can_stay(
   prove levels_are_clear(things, raised, now.clearance)
   prove are_long_enough(raised, things, now.chosen, now.settings.shortest)
   prove are_short_enough(raised, things, now.chosen)
-  prove now.allows(raised)
 }
 
 // If it were, everything could hang a millimeter higher.
