@@ -2,7 +2,8 @@
 
 Give it your carved pieces, your rods and a rough plan of what hangs from what. It picks the rods,
 and prints where to drill them, in whole millimeters, so that each one balances and everything has
-room to turn. Where no holes balance exactly, it adds a small counterweight.
+room to turn. Where no holes balance exactly, it adds a small counterweight. Give it the pieces'
+heights, and it works out the strings too.
 
 ## Running it
 
@@ -36,14 +37,13 @@ The list has a section like this for each rod, from the bottom up:
 | `arm NAME on ROD: A, B` | The same, on the rod that you choose. |
 | `end margin: 10 mm` | The least distance from a hole's center to an end. |
 | `hole spacing: 10 mm` | The least distance between two holes' centers. |
-| `clearance: 10 mm` | The least gap between things on the same level. |
+| `clearance: 10 mm` | The least gap between things on the same level, and in height between levels. |
 | `max counterweight: 5 g` | The most that may be added to one rod. `0 g` allows none. |
 
 The last four are optional, and are as shown if you leave them out. Lengths are whole millimeters, up
 to 10,000. Weights can have two decimals, up to 100,000 g. A mobile can have 1,000 pieces and arms.
 
-Heights aren't worked out, so cut the strings long enough that each level hangs clear below the one
-above. A counterweight is a wrap of wire or a dab of putty, centered on its mark.
+A counterweight is a wrap of wire or a dab of putty, centered on its mark.
 
 It exits with 1 if it finds no way to make the mobile, and names the arm that's in trouble. It tries
 three ways of drilling each rod and stops after a fixed amount of work, so it can miss a mobile that
@@ -60,11 +60,44 @@ If an arm's rod is too short, the refusal gives a length, and then says why it h
 | `the longest rod left for it is 150 mm; the longer rods went to other arms` | You have longer rods, but you or the search had given each of them to another arm. |
 | `the longest rod left for it is 150 mm` | Your plan has no longer rod. |
 
+## Strings
+
+| Line | Meaning |
+|-|-|
+| `piece NAME: 25 g, 40 mm, 60 mm tall` | Its height, from where the string meets it to its lowest point. |
+| `shortest string: 30 mm` | No string is tied shorter. It's 30 mm if you leave it out. |
+| `knot allowance: 40 mm` | The extra to cut for each of a string's two knots. It may be 0, and is 40 mm if you leave it out. |
+| `max drop: 900 mm` | The furthest that anything may reach below the ceiling. There's no limit if you leave it out. |
+| `string NAME: 120 mm` | That piece or arm has its string tied at exactly this length. The top arm's is the one from the ceiling. |
+
+If a piece in the mobile has a height, or the plan has any of the other four lines, every piece in the
+mobile needs a height, and the list gets a section like this:
+
+    STRINGS
+    The mobile reaches 140 mm below the ceiling, and takes 330 mm of string.
+      arm top to wren: cut 110 mm, tie at 30 mm
+      arm top to robin: cut 110 mm, tie at 30 mm
+      the ceiling to arm top: cut 110 mm, tie at 30 mm
+
+Otherwise, cut the strings long enough that each level hangs clear below the one above.
+
+A tied length runs from the rod or the ceiling to the top of what it holds. Everything hangs at least
+the clearance below all that's on the higher levels, in any branch, and otherwise as high as it can.
+An arm is let down further only if a string that you chose below it needs that.
+
+Once the rods are settled, there are two more refusals, which also exit with 1:
+
+| It says | Meaning |
+|-|-|
+| ``the string that you chose for `low` can't hang clear`` | That's the first `string` line that can't be kept along with those before it, however the other strings are tied. |
+| `the mobile reaches 310 mm below the ceiling, and the max drop is 309 mm` | With the strings that you chose, it can't hang any higher. |
+
 ## How sure it is
 
-src/rules.stet states the rules precisely. The proofs start from the plan as it was read, and stop
-where the list's numbers are put into words. They treat a rod as a line and a piece as a circle, and
-know nothing of strings or heights. None of them says that a mobile will be found.
+src/rules.stet and src/string_rules.stet state the rules precisely. The proofs start from the plan as
+it was read, and stop where the list's numbers are put into words. They treat a rod as a line and a
+piece as a circle with a height. Strings take no room in them, so a turning piece or rod may still
+brush a string that passes it. None of them says that a mobile will be found, or how soon.
 
 **Checked on every run.** The search's answer is checked, and the program stops if it's wrong. It's
 proved that no list is written for a mobile that fails the check, and that in one that passes:
@@ -88,6 +121,13 @@ proved that no list is written for a mobile that fails the check, and that in on
 - If a list is printed, it's the text that was written for the checked mobile.
 - If the search reports a length as the least that an arm's parts need, no shorter rod could hold
   them in their planned order within the rules. Putting that into words is only tested.
+- With the lengths that are worked out, pieces and rods on different levels are at least the clearance
+  apart in height, and nothing is below the max drop. Each string has the length that you chose, if
+  you did, and none is shorter than you allow. No other lengths that keep these rules would hang
+  anything higher. Putting each length on its row of the list is only tested.
+- You're refused over a chosen string only if no lengths would keep it along with those before it,
+  though some would keep those. You're refused over the drop only if no lengths would stay within it,
+  and the reach that you're given is the least that any could have.
 
 **Only tested:**
 
@@ -109,5 +149,7 @@ proved that no list is written for a mobile that fails the check, and that in on
 - The words of a refusal, and that what it says about your rods is true. The tests compare hundreds of
   random refusals with their plans, and for small ones that say "at least", try every drilling of a
   rod that's a millimeter shorter.
+- The `STRINGS` section's rows and total, the words of its two refusals, and that strings change nothing
+  else on the list. The tests compare hundreds of random plans with a slow model.
 - Choosing the shortest rods, swapping rods to save a counterweight, and spreading the holes. These
   only have examples.
