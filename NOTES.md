@@ -1,7 +1,13 @@
 # Notes
 
 ## Open questions
-None.
+- With `round strings to` and a `string` line, just rounding each length up can break rule 9: a piece
+  comes down, and the chosen string beside it doesn't. It can also pass the max drop when other
+  lengths on the marks wouldn't, against rule 11. Those rules win, and such a plan gets the highest
+  lengths on the marks, which may be longer or shorter than the rounded ones. Would you like those
+  for every plan? They never hang lower, but 137 mm could then become 130 mm.
+- A chosen string may hang clear only if some other string is off the marks. That plan is refused,
+  since rule 11 is taken to count rule 12 among "these rules". Would you rather have the odd length?
 
 ## Rules that must always hold
 1. Every rod balances exactly, counting its own weight and any counterweight on the list.
@@ -18,6 +24,8 @@ None.
    clearance apart in height.
 10. Every string is tied at the length that I chose, if I did, and none is shorter than I allow.
 11. I'm refused over strings or the drop only if no lengths would keep these rules.
+12. If I give a step, every string whose length I didn't choose is tied at a whole number of steps.
+13. A plan that gives no step has nothing rounded, and gets the same list as with a step of 1 mm.
 
 ## Other rules
 - A thing's level is the number of rods above it, so a lower rod may turn underneath a higher piece.
@@ -44,8 +52,15 @@ None.
   can barely balance. If no other rod will do, the search says that it gave up.
 - A refusal names the furthest arm that the search reached. Its lengths are those of the try in which
   that arm's rod fell least short. Any remark about not trying every choice of rods comes last.
-- Everything hangs as high as the rules allow, and nothing reaches below the max drop. The ceiling
-  isn't a level, so the top arm's string may be shorter than the clearance.
+- Before any rounding, everything hangs as high as the rules allow. Nothing reaches below the max drop,
+  rounded or not. The ceiling isn't a level, so the top arm's string may be shorter than the clearance.
+- Each length that I didn't choose is then rounded up to the step. Only if that brings two levels too
+  close, or passes the max drop, does everything hang as high as it can on the marks instead. So a
+  refusal over the drop gives the least reach that the marks allow.
+- A chosen string that can't hang clear even unrounded is refused as it would be without the step.
+  If only the marks are in the way, the refusal names the first `string` line that can't be kept with
+  those before it, as if the later ones weren't there. A plan whose lines can all be kept together is
+  never refused for that.
 - The strings' rows follow the list's order of arms, each from left to right, with the ceiling's last.
 - A height comes last on a piece's line. A piece that isn't hung needs none, and its height doesn't
   get the strings listed.
