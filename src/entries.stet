@@ -34,6 +34,7 @@ table Setting       | words: Str          | is_about_strings: Bool {
   shortest_string   | "shortest string"   | true
   knot_allowance    | "knot allowance"    | true
   max_drop          | "max drop"          | true
+  round_strings_to  | "round strings to"  | true
 }
 
 pub fn read(text: Str) -> Entries {
@@ -119,6 +120,7 @@ fn Entries.set(edit self, setting: Setting, value: Str) {
     :shortest_string => @string_settings.shortest = read_length(value, least: 1)
     :knot_allowance => @string_settings.knot_allowance = read_length(value, least: 0)
     :max_drop => @string_settings.max_drop = read_length(value, least: 1)
+    :round_strings_to => @string_settings.step = read_length(value, least: 1)
   }
 
   if setting.is_about_strings { @asks_for_strings = true }

@@ -104,7 +104,10 @@ test "the settings for strings are read like the others" {
   expect entries.string_settings
     == StringSettings { shortest: 5, knot_allowance: 0, max_drop: 10_000 }
 
-  (words, least) = each(("shortest string", 1), ("knot allowance", 0), ("max drop", 1))
+  expect read("Round  Strings To :10000MM").string_settings == StringSettings { step: 10_000 }
+
+  (words, least) =
+    each(("shortest string", 1), ("knot allowance", 0), ("max drop", 1), ("round strings to", 1))
   length = each(least - 1, 10_001)
   expect mistake_in("{words}: {length} mm")
     == "1: expected whole millimeters from {least} mm to 10000 mm, but found `{length} mm`"

@@ -209,20 +209,24 @@ const tall_pair = """
 
   """
 
+const tall_pair_drilling = """
+  DRILLING LIST
+  The mobile weighs 26 g, and turns in a circle 210 mm across.
+  Holes are at least 10 mm from an end, and 10 mm from each other.
+  Things on the same level pass at least 10 mm apart.
+  Mark one end of each rod, and measure from it to the center of each hole.
+
+  1. Arm top, on level 0: use rod oak (130 mm, 6 g)
+     10 mm  drill  for wren (10 g)
+     65 mm  drill  BALANCE POINT, hangs from the ceiling
+    120 mm  drill  for robin (10 g)
+    Check (g x mm): 10 x 55 = 10 x 55
+
+
+  """
+
 test "a plan with heights has its strings listed" with scenarios {
-  stdout = """
-    DRILLING LIST
-    The mobile weighs 26 g, and turns in a circle 210 mm across.
-    Holes are at least 10 mm from an end, and 10 mm from each other.
-    Things on the same level pass at least 10 mm apart.
-    Mark one end of each rod, and measure from it to the center of each hole.
-
-    1. Arm top, on level 0: use rod oak (130 mm, 6 g)
-       10 mm  drill  for wren (10 g)
-       65 mm  drill  BALANCE POINT, hangs from the ceiling
-      120 mm  drill  for robin (10 g)
-      Check (g x mm): 10 x 55 = 10 x 55
-
+  stdout = tall_pair_drilling + """
     STRINGS
     The mobile reaches 140 mm below the ceiling, and takes 330 mm of string.
       arm top to wren: cut 110 mm, tie at 30 mm
@@ -419,6 +423,89 @@ test "a chosen string counts toward the drop, and can't be under the shortest" w
       == refusal(1, "the mobile reaches 310 mm below the ceiling, and the max drop is 309 mm")
     expect run_command("", input: tall_pair + "string wren: 49 mm\nshortest string: 50 mm")
       == refusal(2, "line 5: 49 mm is under the shortest string, which is 50 mm")
+  })
+}
+
+test "every string is rounded up to the step, the ceiling's too" with scenarios {
+  stdout = tall_pair_drilling + """
+    STRINGS
+    The mobile reaches 180 mm below the ceiling, and takes 390 mm of string.
+      arm top to wren: cut 130 mm, tie at 50 mm
+      arm top to robin: cut 130 mm, tie at 50 mm
+      the ceiling to arm top: cut 130 mm, tie at 50 mm
+
+    """
+  with_tool(() => {
+    expect run_command("", input: tall_pair + "round strings to: 25 mm") == CommandResult { stdout }
+  })
+}
+
+const odd_emu = tall_emu.replace("50 mm tall", "52 mm tall").replace("120 mm tall", "121 mm tall")
+
+test "the cuts, the reach and the drop go by the rounded lengths" with scenarios {
+  input = odd_emu + "round strings to: 10 mm\n"
+  stdout = tall_emu_drilling + """
+    STRINGS
+    The mobile reaches 252 mm below the ceiling, and takes 490 mm of string.
+      arm low to wren: cut 164 mm, tie at 140 mm
+      arm low to robin: cut 164 mm, tie at 140 mm
+      arm top to arm low: cut 54 mm, tie at 30 mm
+      arm top to emu: cut 54 mm, tie at 30 mm
+      the ceiling to arm top: cut 54 mm, tie at 30 mm
+
+    """
+  with_tool(() => {
+    expect run_command("", input: input + "knot allowance: 12 mm\nmax drop: 252 mm")
+      == CommandResult { stdout }
+    expect run_command("", input: input + "max drop: 251 mm")
+      == refusal(1, "the mobile reaches 252 mm below the ceiling, and the max drop is 251 mm")
+  })
+}
+
+test "a step of 1 mm rounds nothing" with scenarios {
+  stdout = tall_emu_drilling + """
+    STRINGS
+    The mobile reaches 243 mm below the ceiling, and takes 752 mm of string.
+      arm low to wren: cut 211 mm, tie at 131 mm
+      arm low to robin: cut 211 mm, tie at 131 mm
+      arm top to arm low: cut 110 mm, tie at 30 mm
+      arm top to emu: cut 110 mm, tie at 30 mm
+      the ceiling to arm top: cut 110 mm, tie at 30 mm
+
+    """
+  with_tool(() => {
+    expect run_command("", input: odd_emu + "Round  Strings To: 1 mm") == CommandResult { stdout }
+    expect run_command("", input: odd_emu) == CommandResult { stdout }
+  })
+}
+
+test "a chosen string isn't rounded, but the shortest is" with scenarios {
+  input = odd_emu + "round strings to: 10 mm\nstring top: 305 mm\nshortest string: 32 mm"
+  stdout = tall_emu_drilling + """
+    STRINGS
+    The mobile reaches 537 mm below the ceiling, and takes 1065 mm of string.
+      arm low to wren: cut 220 mm, tie at 140 mm
+      arm low to robin: cut 220 mm, tie at 140 mm
+      arm top to arm low: cut 120 mm, tie at 40 mm
+      arm top to emu: cut 120 mm, tie at 40 mm
+      the ceiling to arm top: cut 385 mm, tie at 305 mm
+
+    """
+  with_tool(() => {
+    expect run_command("", input: input) == CommandResult { stdout }
+  })
+}
+
+test "a step needs heights, is at least 1 mm and is given once" with scenarios {
+  step = "round strings to: 10 mm\n"
+  unmeasured = tall_pair.replace(", 60 mm tall", "").replace(", 80 mm tall", "")
+  with_tool(() => {
+    expect run_command("", input: unmeasured + step)
+      == refusal(2, "line 1: piece `wren` has no height")
+    expect run_command("", input: tall_pair + "round strings to: 0 mm")
+      == refusal(2, "line 5: expected whole millimeters from 1 mm to 10000 mm, but found `0 mm`")
+    expect run_command("", input: tall_pair + step + step)
+      == refusal(2, "line 6: round strings to is set twice")
   })
 }
 

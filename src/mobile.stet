@@ -22,6 +22,7 @@ pub data StringSettings {
   shortest: Length = 30,
   knot_allowance: Millimeters = 40,
   max_drop: Length? = none,
+  step: Length = 1,  // The lengths that are worked out are multiples of this.
 }
 
 pub data Counterweight { mark: Millimeters, weight: Weight }

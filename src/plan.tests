@@ -71,8 +71,13 @@ test "a piece that isn't hung needs no height, and its height doesn't ask for th
 }
 
 test "any line about the strings calls for heights, even one that only repeats a default" {
-  line =
-    each("shortest string: 30 mm", "knot allowance: 40 mm", "max drop: 900 mm", "string b: 30 mm")
+  line = each(
+    "shortest string: 30 mm",
+    "knot allowance: 40 mm",
+    "max drop: 900 mm",
+    "round strings to: 1 mm",
+    "string b: 30 mm",
+  )
   expect mistake_in("arm top: b\n{line}") == "2: piece `b` has no height"
 }
 

@@ -81,6 +81,7 @@ pub fn hang(plan: Plan) -> Hanging? {
   }
 
   proof allows_all_that_the_rules_do(hanging, wanted.chosen, plan)
+  hanging.round_up()
   reach = hanging.reach()
   if wanted.settings.max_drop is some(max_drop) and reach > max_drop {
     prove not string_rules.can_stay_within(reach - 1, things, plan)
@@ -191,6 +192,14 @@ fn Hanging.lower_to_clear(edit self) {
     string_end = @support_depth(at) + (@chosen[at] else @settings.shortest)
     @depths[at] = max(@depths[at], max(string_end, clear_depth))
     lowest_point = max(lowest_point, @depths[at] + thing.height)
+  }
+}
+
+// Lengthens each string that wasn't chosen to the next mark, taking along all that hangs from it.
+fn Hanging.round_up(edit self) {
+  tied = List.filled_by(@things.size, at => @depths[at] - @support_depth(at))
+  for at, length in tied {
+    @depths[at] = @support_depth(at) + (@chosen[at] else length.round_up(@settings.step))
   }
 }
 
