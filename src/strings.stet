@@ -109,17 +109,20 @@ fn Hanging.tie(edit self, at: Size, length: Length) -> Bool {
   proved require @is_settled()
   require at < @chosen.size, @chosen[at] is none, length >= @settings.shortest
   claim @is_well_formed() and @chosen == (old @chosen).with_item_at(at, length)
-  claim if result {
-    @is_settled()
-  } else {
-    every other: List<Int> { not @allows(other) }
-  }
+  claim if result { @is_settled() } else { not @can_settle() }
 
-  spec start = self
-  upper_end = @support_depth(at)
-  lower_end = @depths[at]
   @chosen[at] = length
-  loop {
+  @settle()
+}
+
+// Lowers things until they keep the rules. Returns false if no depths would.
+fn Hanging.settle(edit self) -> Bool {
+  proved require @is_well_formed(), @is_highest()
+  claim if result { @is_settled() } else { not @can_settle() }
+
+  // If the rules can be kept, each pass that moves anything brings one more thing to rest for good.
+  // So things that still move after that are chasing each other down for ever.
+  for _ in 0..@things.size + 1 {
     // Each step is forced, so the first depths that keep the rules are the highest that do.
     invariant @is_well_formed() and @is_highest()
 
@@ -127,17 +130,9 @@ fn Hanging.tie(edit self, at: Size, length: Length) -> Bool {
     @let_arms_down()
     @lower_to_clear()
     if @depths == before { return true }
-
-    // One end of the string may have to move. If that has pushed the other end down too, the two
-    // would chase each other for ever.
-    if @support_depth(at) > upper_end and @depths[at] > lower_end {
-      prove every other: List<Int> { not @allows(other) } by {
-        if @allows(other) { one_end_can_stay(start, self, at, length, other) }
-      }
-
-      return false
-    }
   }
+
+  false
 }
 
 // A chosen string can't be made longer, so its arm has to come down to it.

@@ -45,6 +45,10 @@ spec fn Hanging.is_settled(self) -> Bool {
   @is_well_formed() and @allows(@depths) and @is_highest()
 }
 
+spec fn Hanging.can_settle(self) -> Bool {
+  any depths: List<Int> { @allows(depths) }
+}
+
 // Just these strings have been tied.
 spec fn Hanging.has_tied(self, strings: [ChosenString]) -> Bool {
   (every string in strings {
@@ -54,40 +58,6 @@ spec fn Hanging.has_tied(self, strings: [ChosenString]) -> Bool {
     and every at, length in @chosen {
       length is none or any string in strings { named(string.name, @things) == at }
     }
-}
-
-// If some depths keep one more string, then so do some that leave one of its ends where it is.
-// Raise them together until that end is back, but take nothing above where it was.
-proof fn one_end_can_stay(
-  start: Hanging,
-  now: Hanging,
-  at: Size,
-  length: Length,
-  other: List<Int>,
-) {
-  require start.is_settled(), at < start.things.size, start.chosen[at] is none
-  require length >= start.settings.shortest
-  require now.things == start.things,
-    now.settings == start.settings,
-    now.clearance == start.clearance
-  require now.chosen == start.chosen.with_item_at(at, length)
-  require now.allows(other)
-  claim any raised: List<Int> {
-    now.allows(raised)
-      and (raised[at] == start.depths[at]
-        or support_depth(at, now.things, raised) == support_depth(at, now.things, start.depths))
-  }
-
-  things = start.things
-  prove is_no_lower(start.depths, other)
-  rise = min(
-    other[at] - start.depths[at],
-    support_depth(at, things, other) - support_depth(at, things, start.depths),
-  )
-  raised = range_list(0, things.size).map(i => max(other[i] - rise, start.depths[i]))
-  prove levels_are_clear(things, raised, now.clearance)
-  prove are_long_enough(raised, things, now.chosen, now.settings.shortest)
-  prove are_short_enough(raised, things, now.chosen)
 }
 
 // If it were, everything could hang a millimeter higher.
