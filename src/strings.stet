@@ -6,7 +6,7 @@ import ./entries { ChosenString }
 import ./levels { Thing, position_of }
 import ./measures { Length }
 import ./mobile { StringSettings }
-import ./plan { Plan }
+import ./plan { Plan, PlannedStrings }
 import ./string_rules {
   are_kept, is_no_lower, levels_are_clear, named, stays_within, support_depth, tied_length,
 }
@@ -16,6 +16,7 @@ pub data Hanging {
   things: List<Thing>,
   clearance: Length,
   settings: StringSettings,
+  step: Length,  // This is the settings' step, or 1 while the lengths are still unrounded.
   chosen: List<Length?>,
   depths: List<Int>,
 }
@@ -48,7 +49,8 @@ pub fn NoStrings.explain(self) -> Text {
   }
 }
 
-// Hangs everything as high as it can go. Returns none if the plan doesn't ask for its strings.
+// Hangs everything as high as it can go, and then rounds the lengths to the plan's step. Returns
+// none if the plan doesn't ask for its strings.
 pub fn hang(plan: Plan) -> Hanging? {
   claim if succeeds {
     if result is some(hanging) { hanging.is_right_for(plan) } else { plan.strings is none }
@@ -66,42 +68,61 @@ pub fn hang(plan: Plan) -> Hanging? {
   }
 
   wanted = try plan.strings
-  var hanging = Hanging(levels.top_down(plan), plan.limits.clearance, wanted.settings)
-  spec things = hanging.things
-  for count, string in wanted.chosen {
-    invariant hanging.is_settled() and hanging.has_tied(wanted.chosen[..count])
+  var hanging = tie_in_turn(plan, wanted, step: 1)
+  if wanted.settings.step > 1 { hanging = move_to_marks(hanging, plan, wanted) }
 
-    proof keeps_the_rules(hanging, wanted.chosen[..count], plan)
-    at = position_of(hanging.things, string.name)
-    if not hanging.tie(at, string.length) {
-      proof allows_all_that_the_rules_do(hanging, wanted.chosen[..count + 1], plan)
-      prove not string_rules.can_be_kept(wanted.chosen[..count + 1], things, plan)
-      fail NoStrings.not_clear(string.name)
-    }
-  }
-
-  proof allows_all_that_the_rules_do(hanging, wanted.chosen, plan)
-  hanging.round_up()
   reach = hanging.reach()
   if wanted.settings.max_drop is some(max_drop) and reach > max_drop {
-    prove not string_rules.can_stay_within(reach - 1, things, plan)
+    prove not string_rules.can_stay_within(reach - 1, hanging.things, plan)
     fail NoStrings.too_low(reach, max_drop)
   }
 
   hanging
 }
 
-fn Hanging.new(things: [Thing], clearance: Length, settings: StringSettings) -> Hanging {
+// Hangs everything as high as it can go at this step, or fails at the first string that clashes.
+fn tie_in_turn(plan: Plan, wanted: PlannedStrings, step: Length) -> Hanging {
+  var hanging = Hanging(levels.top_down(plan), plan.limits.clearance, wanted.settings, step)
+  for string in wanted.chosen {
+    at = position_of(hanging.things, string.name)
+    if not hanging.tie(at, string.length) { fail NoStrings.not_clear(string.name) }
+  }
+
+  hanging
+}
+
+fn move_to_marks(take unrounded: Hanging, plan: Plan, wanted: PlannedStrings) -> Hanging {
+  var hanging = Hanging { ..unrounded, step: wanted.settings.step }
+  hanging.round_up()
+  if hanging.is_clear() and hanging.is_within_drop() { return hanging }
+
+  // A chosen string doesn't grow with those beside it, so rounding can close a gap between levels,
+  // or spend drop that needn't be spent. The strings are tried all together first, since a later
+  // one can move the marks so that an earlier one hangs clear.
+  hanging.start_again()
+  if hanging.settle() { return hanging }
+  tie_in_turn(plan, wanted, hanging.step)  // This finds the string to name in the refusal.
+}
+
+fn Hanging.new(
+  things: [Thing],
+  clearance: Length,
+  settings: StringSettings,
+  step: Length,
+) -> Hanging {
   proved require levels.is_top_down(things)
   claim result.things == things and result.clearance == clearance and result.settings == settings
+  claim result.step == step
   claim result.is_settled() and every length in result.chosen { length is none }
 
   depths = List.filled(things.size, 0)
   chosen = List<Length?>.filled(things.size, none)
-  var hanging = Hanging { things, clearance, settings, chosen, depths }
+  var hanging = Hanging { things, clearance, settings, step, chosen, depths }
   hanging.lower_to_clear()
   hanging
 }
+
+fn Hanging.start_again(edit self) { @depths = List.filled(@things.size, 0) }
 
 // Ties one more string at a chosen length, and lowers whatever has to give way. Returns false if no
 // depths would keep it along with those that are tied already.
@@ -111,6 +132,9 @@ fn Hanging.tie(edit self, at: Size, length: Length) -> Bool {
   claim @is_well_formed() and @chosen == (old @chosen).with_item_at(at, length)
   claim if result { @is_settled() } else { not @can_settle() }
 
+  // A length that's off the marks moves those of all that hangs from it, which may then hang
+  // higher.
+  if length % @step != 0 { @start_again() }
   @chosen[at] = length
   @settle()
 }
@@ -152,7 +176,8 @@ fn Hanging.let_arms_down(edit self) {
   }
 }
 
-// Lowers each thing to the end of its string, and until it's clear of the levels above it.
+// Lowers each thing to the end of its string, and then by whole steps until it's clear of the
+// levels above it.
 fn Hanging.lower_to_clear(edit self) {
   proved require @is_well_formed(), @is_highest()
   claim is_no_lower(old @depths, @depths) and @is_highest()
@@ -185,7 +210,9 @@ fn Hanging.lower_to_clear(edit self) {
 
     if at > 0 and thing.level > @things[at - 1].level { clear_depth = lowest_point + @clearance }
     string_end = @support_depth(at) + (@chosen[at] else @settings.shortest)
-    @depths[at] = max(@depths[at], max(string_end, clear_depth))
+    least = max(@depths[at], max(string_end, clear_depth))
+    mark = @support_depth(at) + (@chosen[at] else 0)
+    @depths[at] = mark + (least - mark).round_up(@step)
     lowest_point = max(lowest_point, @depths[at] + thing.height)
   }
 }
@@ -194,8 +221,23 @@ fn Hanging.lower_to_clear(edit self) {
 fn Hanging.round_up(edit self) {
   tied = List.filled_by(@things.size, at => @depths[at] - @support_depth(at))
   for at, length in tied {
-    @depths[at] = @support_depth(at) + (@chosen[at] else length.round_up(@settings.step))
+    @depths[at] = @support_depth(at) + (@chosen[at] else length.round_up(@step))
   }
+}
+
+fn Hanging.is_clear(self) -> Bool {
+  for i, upper in @things {
+    clear_depth = @depths[i] + upper.height + @clearance
+    for j, lower in @things {
+      if upper.level < lower.level and @depths[j] < clear_depth { return false }
+    }
+  }
+
+  true
+}
+
+fn Hanging.is_within_drop(self) -> Bool {
+  if @settings.max_drop is some(max_drop) { @reach() <= max_drop } else { true }
 }
 
 // The depth of the rod or the ceiling that a thing hangs from.
