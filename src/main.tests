@@ -699,11 +699,13 @@ test "an untidy plan that chooses its own rods gets the mobile that was meant" {
 
 test "the strings are listed or refused as the model says, and change nothing else" {
   set_time_limit(120s)
+  has_step = each(false, true)
   var listed = 0, refused = 0
   for seed in 0..600 {
     project = Project(seed, :real)
     var rng = random.new(u64(seed + 1_000_000))
-    model = Stringer(project.arms, project.clearance, edit rng)
+    var model = Stringer(project.arms, project.clearance, edit rng)
+    if has_step { model.choose_step(edit rng) }
     strung = model.add_to(project.plan_file())
     plain = drilling_list(project.plan_file()) catch NoDesign(reason) {
       expect drilling_list(strung) fails NoDesign(same) and same == reason

@@ -50,6 +50,28 @@ PLAN
 grep -qF 'reaches 10010000 mm below the ceiling, and takes 30000000 mm of string' list \
   || { echo "the longest strings came to: $(grep reaches list)"; exit 1; }
 
+# The deepest mobile at the greatest step, with one string chosen off the marks.
+{
+  fine_limits
+  printf 'piece a0: 1 g, 1 mm, 10000 mm tall\nround strings to: 10000 mm\nstring a500: 9999 mm\n'
+  seq 999 | awk '{ print "rod r" $1 ": 10000 mm, 100 g\narm a" $1 ": a" $1 - 1 }'
+} | expect_holes 1998
+grep -qF 'reaches 10009999 mm below the ceiling, and takes 10079999 mm of string' list \
+  || { echo "the rounded strings came to: $(grep reaches list)"; exit 1; }
+
+# Nearly a thousand strings chosen off the marks, of which only the last can't be kept on them. The
+# piece beside the top of the chain clears the next level on 30 mm, but not on 40 mm.
+code=0
+{
+  fine_limits
+  printf 'piece a0: 1 g, 1 mm, 1 mm tall\npiece b: 1 g, 1 mm, 35 mm tall\nround strings to: 20 mm\n'
+  seq 997 | awk '{ print "rod r" $1 ": 10000 mm, 100 g\narm a" $1 ": a" $1 - 1 }'
+  printf 'rod r: 10000 mm, 100000 g\narm top: a997, b\n'
+  seq 0 997 | awk '{ print "string a" $1 ": 33 mm" }'
+} | "$PROGRAM" > list 2> err || code=$?
+[ "$code" = 1 ] && [ ! -s list ] && grep -qF 'the string that you chose for `a997`' err \
+  || { echo "expected a clash, but it exited with $code: $(cat err)"; exit 1; }
+
 # A search that would take far too long stops by itself, says so, and lists nothing.
 code=0
 "$PROGRAM" > list 2> err <<PLAN || code=$?
