@@ -2,16 +2,80 @@
 // each thing's top below the ceiling. Each choice of lengths is just one choice of depths.
 import ./entries { ChosenString }
 import ./levels { Thing }
+import ./measures { Length }
 import ./plan { Plan }
 
-// The rules that tied strings keep. The max drop is apart, since it's refused in other words.
-pub spec fn are_kept(things: [Thing], depths: [Int], chosen: [ChosenString], plan: Plan) -> Bool {
+// The rules that tied strings keep. The max drop is apart, since it's refused in other words. A
+// step of 1 allows any lengths.
+pub spec fn are_kept(
+  things: [Thing],
+  depths: [Int],
+  chosen: [ChosenString],
+  step: Length,
+  plan: Plan,
+) -> Bool {
   plan.strings is some(wanted)
     and levels_are_clear(things, depths, plan.limits.clearance)
     and (every at in 0..things.size { tied_length(at, things, depths) >= wanted.settings.shortest })
-    and every string in chosen {
+    and (every string in chosen {
       tied_length(named(string.name, things), things, depths) == string.length
+    })
+    and every at in 0..things.size {
+      is_chosen(at, chosen, things) or is_whole_steps(tied_length(at, things, depths), step)
     }
+}
+
+pub spec fn is_chosen(at: Int, chosen: [ChosenString], things: [Thing]) -> Bool {
+  any string in chosen { named(string.name, things) == at }
+}
+
+pub spec fn is_whole_steps(length: Int, step: Length) -> Bool { length % step == 0 }
+
+// These keep the rules, and nothing could hang higher within them.
+pub spec fn are_highest(things: [Thing], depths: [Int], step: Length, plan: Plan) -> Bool {
+  plan.strings is some(wanted)
+    and are_kept(things, depths, wanted.chosen, step, plan)
+    and every other: List<Int> {
+      if are_kept(things, other, wanted.chosen, step, plan) { is_no_lower(depths, other) }
+    }
+}
+
+// These are the unrounded lengths rounded up, unless those would be too close or too low. Then
+// they're the highest on the marks.
+pub spec fn are_rounded_if_safe(things: [Thing], depths: [Int], plan: Plan) -> Bool {
+  plan.strings is some(wanted) and any unrounded: List<Int> {
+    are_highest(things, unrounded, 1, plan) and any rounded: List<Int> {
+      are_rounded_up(things, rounded, unrounded, wanted.chosen, wanted.settings.step)
+        and if levels_are_clear(things, rounded, plan.limits.clearance)
+            and keeps_max_drop(things, rounded, plan) {
+              depths == rounded
+            } else {
+              are_highest(things, depths, wanted.settings.step, plan)
+            }
+    }
+  }
+}
+
+pub spec fn are_rounded_up(
+  things: [Thing],
+  rounded: [Int],
+  unrounded: [Int],
+  chosen: [ChosenString],
+  step: Length,
+) -> Bool {
+  rounded.size == things.size and every at in 0..things.size {
+    length = tied_length(at, things, rounded)
+    extra = length - tied_length(at, things, unrounded)
+    if is_chosen(at, chosen, things) {
+      extra == 0
+    } else {
+      is_whole_steps(length, step) and 0 <= extra < step
+    }
+  }
+}
+
+pub spec fn keeps_max_drop(things: [Thing], depths: [Int], plan: Plan) -> Bool {
+  if plan.strings?.settings.max_drop is some(drop) { stays_within(drop, things, depths) }
 }
 
 pub spec fn levels_are_clear(things: [Thing], depths: [Int], clearance: Int) -> Bool {
@@ -26,17 +90,29 @@ pub spec fn stays_within(drop: Int, things: [Thing], depths: [Int]) -> Bool {
   depths.size == things.size and every at, thing in things { depths[at] + thing.height <= drop }
 }
 
-// The strings that were chosen before this one can all be kept, but not along with it.
-pub spec fn is_first_to_clash(name: Str, things: [Thing], plan: Plan) -> Bool {
+// No lengths on the marks would keep the chosen strings, and this is the first to clash. If they
+// couldn't be kept unrounded either, it's the one that would be named without a step.
+pub spec fn is_to_blame(name: Str, things: [Thing], plan: Plan) -> Bool {
+  plan.strings is some(wanted)
+    and not can_be_kept(wanted.chosen, things, wanted.settings.step, plan)
+    and if can_be_kept(wanted.chosen, things, 1, plan) {
+      is_first_to_clash(name, things, wanted.settings.step, plan)
+    } else {
+      is_first_to_clash(name, things, 1, plan)
+    }
+}
+
+// Each string that was chosen before this one can be kept with those before it, but this one can't.
+pub spec fn is_first_to_clash(name: Str, things: [Thing], step: Length, plan: Plan) -> Bool {
   plan.strings is some(wanted) and any at, string in wanted.chosen {
     string.name == name
-      and can_be_kept(wanted.chosen[..at], things, plan)
-      and not can_be_kept(wanted.chosen[..at + 1], things, plan)
+      and (every count in 0..=at { can_be_kept(wanted.chosen[..count], things, step, plan) })
+      and not can_be_kept(wanted.chosen[..at + 1], things, step, plan)
   }
 }
 
-pub spec fn can_be_kept(chosen: [ChosenString], things: [Thing], plan: Plan) -> Bool {
-  any depths: List<Int> { are_kept(things, depths, chosen, plan) }
+pub spec fn can_be_kept(chosen: [ChosenString], things: [Thing], step: Length, plan: Plan) -> Bool {
+  any depths: List<Int> { are_kept(things, depths, chosen, step, plan) }
 }
 
 pub spec fn is_least_reach(reach: Int, things: [Thing], plan: Plan) -> Bool {
@@ -45,7 +121,8 @@ pub spec fn is_least_reach(reach: Int, things: [Thing], plan: Plan) -> Bool {
 
 pub spec fn can_stay_within(drop: Int, things: [Thing], plan: Plan) -> Bool {
   plan.strings is some(wanted) and any depths: List<Int> {
-    are_kept(things, depths, wanted.chosen, plan) and stays_within(drop, things, depths)
+    are_kept(things, depths, wanted.chosen, wanted.settings.step, plan)
+      and stays_within(drop, things, depths)
   }
 }
 
@@ -73,8 +150,14 @@ pub spec fn named(name: Str, things: [Thing]) -> Int {
 // The harm that rule 9 guards against: with the strings tied at these lengths, a low rod swings
 // into a higher piece's tail, or any other two things on different levels have wood at the same
 // height.
-pub proof fn levels_never_meet(things: [Thing], depths: [Int], chosen: [ChosenString], plan: Plan) {
-  require levels.is_top_down(things), are_kept(things, depths, chosen, plan)
+pub proof fn levels_never_meet(
+  things: [Thing],
+  depths: [Int],
+  chosen: [ChosenString],
+  step: Length,
+  plan: Plan,
+) {
+  require levels.is_top_down(things), are_kept(things, depths, chosen, step, plan)
 
   spec tied = range_list(0, things.size).map(at => tied_length(at, things, depths))
   claim every i, one in things {

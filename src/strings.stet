@@ -8,7 +8,8 @@ import ./measures { Length }
 import ./mobile { StringSettings }
 import ./plan { Plan, PlannedStrings }
 import ./string_rules {
-  are_kept, is_no_lower, levels_are_clear, named, stays_within, support_depth, tied_length,
+  are_highest, are_kept, can_be_kept, is_first_to_clash, is_no_lower, is_whole_steps,
+  levels_are_clear, named, stays_within, support_depth, tied_length,
 }
 
 // `chosen` and `depths` each have an item for every thing.
@@ -28,14 +29,17 @@ spec fn Hanging.is_for(self, plan: Plan) -> Bool {
     and plan.strings?.settings == @settings
 }
 
-// It keeps all the rules for the plan's strings, and nothing could hang higher within them.
+// It keeps all the rules for the plan's strings, and nothing could hang higher within them, but for
+// the rounding that the plan asks for.
 pub spec fn Hanging.is_right_for(self, plan: Plan) -> Bool {
   plan.strings is some(wanted)
     and @is_for(plan)
-    and are_kept(@things, @depths, wanted.chosen, plan)
-    and (if wanted.settings.max_drop is some(drop) { stays_within(drop, @things, @depths) })
-    and every other: List<Int> {
-      if are_kept(@things, other, wanted.chosen, plan) { is_no_lower(@depths, other) }
+    and are_kept(@things, @depths, wanted.chosen, wanted.settings.step, plan)
+    and string_rules.keeps_max_drop(@things, @depths, plan)
+    and if wanted.settings.step == 1 {
+      are_highest(@things, @depths, 1, plan)
+    } else {
+      string_rules.are_rounded_if_safe(@things, @depths, plan)
     }
 }
 
@@ -57,7 +61,7 @@ pub fn hang(plan: Plan) -> Hanging? {
   }
 
   claim if fails NoStrings.not_clear(name) {
-    string_rules.is_first_to_clash(name, levels.top_down(plan), plan)
+    string_rules.is_to_blame(name, levels.top_down(plan), plan)
   }
 
   claim if fails NoStrings.too_low(reach, max_drop) {
@@ -82,25 +86,85 @@ pub fn hang(plan: Plan) -> Hanging? {
 
 // Hangs everything as high as it can go at this step, or fails at the first string that clashes.
 fn tie_in_turn(plan: Plan, wanted: PlannedStrings, step: Length) -> Hanging {
-  var hanging = Hanging(levels.top_down(plan), plan.limits.clearance, wanted.settings, step)
-  for string in wanted.chosen {
-    at = position_of(hanging.things, string.name)
-    if not hanging.tie(at, string.length) { fail NoStrings.not_clear(string.name) }
+  proved require plan.strings == wanted
+  claim if succeeds {
+    result.things == levels.top_down(plan)
+      and result.is_for(plan)
+      and result.is_well_formed()
+      and result.has_tied(wanted.chosen)
+      and are_highest(result.things, result.depths, step, plan)
   }
 
+  claim if fails NoStrings(reason) {
+    reason is :not_clear(name) and is_first_to_clash(name, levels.top_down(plan), step, plan)
+  }
+
+  var hanging = Hanging(levels.top_down(plan), plan.limits.clearance, wanted.settings, step)
+  spec things = hanging.things
+  for count, string in wanted.chosen {
+    invariant hanging.is_settled() and hanging.has_tied(wanted.chosen[..count])
+    invariant every done in 0..count { can_be_kept(wanted.chosen[..done], things, step, plan) }
+
+    proof keeps_the_rules(hanging, wanted.chosen[..count], plan)
+    at = position_of(hanging.things, string.name)
+    if not hanging.tie(at, string.length) {
+      proof allows_all_that_the_rules_do(hanging, wanted.chosen[..count + 1], plan)
+      prove not can_be_kept(wanted.chosen[..count + 1], things, step, plan)
+      fail NoStrings.not_clear(string.name)
+    }
+  }
+
+  proof keeps_the_rules(hanging, wanted.chosen, plan)
+  proof allows_all_that_the_rules_do(hanging, wanted.chosen, plan)
   hanging
 }
 
 fn move_to_marks(take unrounded: Hanging, plan: Plan, wanted: PlannedStrings) -> Hanging {
+  proved require plan.strings == wanted, unrounded.things == levels.top_down(plan)
+  proved require unrounded.is_for(plan),
+    unrounded.has_tied(wanted.chosen),
+    unrounded.is_well_formed()
+  proved require are_highest(unrounded.things, unrounded.depths, 1, plan)
+
+  spec things = (old unrounded).things
+  spec step = wanted.settings.step
+  claim if succeeds {
+    result.things == things
+      and result.is_for(plan)
+      and result.is_well_formed()
+      and are_kept(things, result.depths, wanted.chosen, step, plan)
+      and string_rules.are_rounded_if_safe(things, result.depths, plan)
+      and (string_rules.keeps_max_drop(things, result.depths, plan)
+        or are_highest(things, result.depths, step, plan))
+  }
+
+  claim if fails NoStrings(reason) {
+    reason is :not_clear(name) and string_rules.is_to_blame(name, things, plan)
+  }
+
   var hanging = Hanging { ..unrounded, step: wanted.settings.step }
   hanging.round_up()
+  prove string_rules.are_rounded_up(
+    things,
+    hanging.depths,
+    (old unrounded).depths,
+    wanted.chosen,
+    step,
+  )
   if hanging.is_clear() and hanging.is_within_drop() { return hanging }
 
   // A chosen string doesn't grow with those beside it, so rounding can close a gap between levels,
   // or spend drop that needn't be spent. The strings are tried all together first, since a later
   // one can move the marks so that an earlier one hangs clear.
   hanging.start_again()
-  if hanging.settle() { return hanging }
+  proof allows_all_that_the_rules_do(hanging, wanted.chosen, plan)
+  if hanging.settle() {
+    proof keeps_the_rules(hanging, wanted.chosen, plan)
+    prove are_highest(things, hanging.depths, step, plan)
+    return hanging
+  }
+
+  prove not can_be_kept(wanted.chosen, things, step, plan)
   tie_in_turn(plan, wanted, hanging.step)  // This finds the string to name in the refusal.
 }
 
@@ -146,14 +210,22 @@ fn Hanging.settle(edit self) -> Bool {
 
   // If the rules can be kept, each pass that moves anything brings one more thing to rest for good.
   // So things that still move after that are chasing each other down for ever.
-  for _ in 0..@things.size + 1 {
+  for pass in 0..@things.size + 1 {
     // Each step is forced, so the first depths that keep the rules are the highest that do.
     invariant @is_well_formed() and @is_highest()
+    invariant if @can_settle() { @has_at_rest(pass) }
 
     before = copy @depths
     @let_arms_down()
+    spec let_down = @depths
     @lower_to_clear()
     if @depths == before { return true }
+
+    prove every other: List<Int> {
+      if @allows(other) and agreements(before, other) >= pass { @has_at_rest(pass + 1) }
+    } by {
+      one_more_rests(self, before, let_down, other, pass)
+    }
   }
 
   false
@@ -183,11 +255,13 @@ fn Hanging.lower_to_clear(edit self) {
   claim is_no_lower(old @depths, @depths) and @is_highest()
   claim levels_are_clear(@things, @depths, @clearance)
   claim are_long_enough(@depths, @things, @chosen, @settings.shortest)
+  claim are_on_marks(@depths, @things, @chosen, @step)
 
   var lowest_point = 0, clear_depth = 0
   for at, thing in @things {
     invariant is_no_lower(old @depths, @depths) and @is_highest()
     invariant are_long_enough(@depths, @things, @chosen[..at], @settings.shortest)
+    invariant are_on_marks(@depths, @things, @chosen[..at], @step)
     invariant every i in 0..at {
       bottom = @depths[i] + @things[i].height
       bottom <= lowest_point
@@ -212,13 +286,35 @@ fn Hanging.lower_to_clear(edit self) {
     string_end = @support_depth(at) + (@chosen[at] else @settings.shortest)
     least = max(@depths[at], max(string_end, clear_depth))
     mark = @support_depth(at) + (@chosen[at] else 0)
-    @depths[at] = mark + (least - mark).round_up(@step)
+    depth = mark + (least - mark).round_up(@step)
+    prove every other: List<Int> {
+      if @allows(other) { least <= other[at] }
+    }
+
+    prove every other: List<Int> {
+      if @allows(other) { depth <= other[at] }
+    } by {
+      next_mark_is_forced(self, at, depth, other)
+    }
+
+    @depths[at] = depth
     lowest_point = max(lowest_point, @depths[at] + thing.height)
   }
 }
 
 // Lengthens each string that wasn't chosen to the next mark, taking along all that hangs from it.
 fn Hanging.round_up(edit self) {
+  proved require @is_well_formed()
+  claim @is_well_formed()
+  claim every at in 0..@things.size {
+    length = tied_length(at, @things, @depths)
+    if @chosen[at] is some(chosen) {
+      length == chosen
+    } else {
+      is_whole_steps(length, @step) and 0 <= length - tied_length(at, @things, old @depths) < @step
+    }
+  }
+
   tied = List.filled_by(@things.size, at => @depths[at] - @support_depth(at))
   for at, length in tied {
     @depths[at] = @support_depth(at) + (@chosen[at] else length.round_up(@step))
@@ -226,6 +322,8 @@ fn Hanging.round_up(edit self) {
 }
 
 fn Hanging.is_clear(self) -> Bool {
+  claim if @is_well_formed() { result == levels_are_clear(@things, @depths, @clearance) }
+
   for i, upper in @things {
     clear_depth = @depths[i] + upper.height + @clearance
     for j, lower in @things {
