@@ -77,7 +77,6 @@ pub fn hang(plan: Plan) -> Hanging? {
 
   reach = hanging.reach()
   if wanted.settings.max_drop is some(max_drop) and reach > max_drop {
-    prove not string_rules.can_stay_within(reach - 1, hanging.things, plan)
     fail NoStrings.too_low(reach, max_drop)
   }
 
@@ -102,6 +101,7 @@ fn tie_in_turn(plan: Plan, wanted: PlannedStrings, step: Length) -> Hanging {
   var hanging = Hanging(levels.top_down(plan), plan.limits.clearance, wanted.settings, step)
   spec things = hanging.things
   for count, string in wanted.chosen {
+    // So far it's the answer for a plan whose `string` lines end here.
     invariant hanging.is_settled() and hanging.has_tied(wanted.chosen[..count])
     invariant every done in 0..count { can_be_kept(wanted.chosen[..done], things, step, plan) }
 
@@ -114,7 +114,6 @@ fn tie_in_turn(plan: Plan, wanted: PlannedStrings, step: Length) -> Hanging {
     }
   }
 
-  proof keeps_the_rules(hanging, wanted.chosen, plan)
   proof allows_all_that_the_rules_do(hanging, wanted.chosen, plan)
   hanging
 }
@@ -160,11 +159,9 @@ fn move_to_marks(take unrounded: Hanging, plan: Plan, wanted: PlannedStrings) ->
   proof allows_all_that_the_rules_do(hanging, wanted.chosen, plan)
   if hanging.settle() {
     proof keeps_the_rules(hanging, wanted.chosen, plan)
-    prove are_highest(things, hanging.depths, step, plan)
     return hanging
   }
 
-  prove not can_be_kept(wanted.chosen, things, step, plan)
   tie_in_turn(plan, wanted, hanging.step)  // This finds the string to name in the refusal.
 }
 

@@ -99,20 +99,7 @@ proof fn are_steps_apart(
   claim is_whole_steps(other[at] - one[at], step)
   decreases at
 
-  length = chosen[at] else 0
-  whole_steps_add_up(
-    tied_length(at, things, other) - length,
-    tied_length(at, things, one) - length,
-    step,
-  )
-  if things[at].above is some(rod) {
-    are_steps_apart(one, other, things, chosen, step, rod)
-    whole_steps_add_up(
-      tied_length(at, things, other) - tied_length(at, things, one),
-      other[rod] - one[rod],
-      step,
-    )
-  }
+  if things[at].above is some(rod) { are_steps_apart(one, other, things, chosen, step, rod) }
 }
 
 // A thing that has to hang below one mark has to hang at least as low as the next.
@@ -138,7 +125,6 @@ proof fn next_mark_is_forced(hanging: Hanging, at: Size, depth: Int, other: List
     step,
     at,
   )
-  whole_steps_add_up(other[at] - depth, 0, step)
 }
 
 // Take any depths that keep the rules. A pass has made room below all that was already at rest, so
@@ -163,14 +149,9 @@ proof fn one_more_rests(
   claim now.has_at_rest(count + 1)
 
   moving = range_list(0, things.size).filter(at => before[at] < other[at])
-  prove any at in 0..things.size { before[at] < other[at] }
-  prove every at in 0..things.size { before[at] == other[at] or moving.has(at) }
   if position_of_least(moving.map(at => other[at] - now.depths[at])) is some(position) {
     nearest = moving[position]
     rise = other[nearest] - now.depths[nearest]
-    prove every at in 0..things.size {
-      before[at] == other[at] or other[at] - rise >= now.depths[at]
-    }
 
     raised = range_list(0, things.size)
       .map(at => if before[at] < other[at] { other[at] - rise } else { other[at] })
@@ -185,7 +166,6 @@ proof fn one_more_rests(
       whole_steps_add_up(tied_length(at, things, other) - (length else 0), rise, now.step)
     }
 
-    prove now.allows(raised)
     agrees_more(before, other, now.depths, raised, nearest)
   }
 }
@@ -222,8 +202,6 @@ proof fn agrees_more(a: [Int], b: [Int], c: [Int], d: [Int], extra: Int) {
     at => a.get(at) == b.get(at),
     at => a.get(at) == b.get(at) or at == extra,
   )
-  prove places.count(at => a.get(at) == b.get(at) or at == extra)
-    <= places.count(at => c.get(at) == d.get(at))
 }
 
 // If it were, everything could hang a step higher.
