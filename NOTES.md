@@ -60,7 +60,7 @@
 - A chosen string that can't hang clear even unrounded is refused as it would be without the step.
   If only the marks are in the way, the refusal names the first `string` line that can't be kept with
   those before it, as if the later ones weren't there. A plan whose lines can all be kept together is
-  never refused for that.
+  never refused over them.
 - The strings' rows follow the list's order of arms, each from left to right, with the ceiling's last.
 - A height comes last on a piece's line. A piece that isn't hung needs none, and its height doesn't
   get the strings listed.

@@ -68,9 +68,10 @@ If an arm's rod is too short, the refusal gives a length, and then says why it h
 | `shortest string: 30 mm` | No string is tied shorter. It's 30 mm if you leave it out. |
 | `knot allowance: 40 mm` | The extra to cut for each of a string's two knots. It may be 0, and is 40 mm if you leave it out. |
 | `max drop: 900 mm` | The furthest that anything may reach below the ceiling. There's no limit if you leave it out. |
+| `round strings to: 10 mm` | Each tied length that you didn't choose is rounded up to a whole number of these steps, so 131 mm becomes 140 mm. Nothing is rounded if you leave it out. |
 | `string NAME: 120 mm` | That piece or arm has its string tied at exactly this length. The top arm's is the one from the ceiling. |
 
-If a piece in the mobile has a height, or the plan has any of the other four lines, every piece in the
+If a piece in the mobile has a height, or the plan has any of the other five lines, every piece in the
 mobile needs a height, and the list gets a section like this:
 
     STRINGS
@@ -85,12 +86,21 @@ A tied length runs from the rod or the ceiling to the top of what it holds. Ever
 the clearance below all that's on the higher levels, in any branch, and otherwise as high as it can.
 An arm is let down further only if a string that you chose below it needs that.
 
+With `round strings to`, those lengths are then rounded up, the ceiling's too. The cuts, the total, the
+reach and the check of the max drop all go by the rounded lengths. A cut still has its two knot
+allowances, so it needn't land on a mark.
+
+A string that you chose doesn't grow with those beside it. So if you chose any, rounding up might bring
+two levels too close, or pass the max drop when other lengths on the marks wouldn't. Only then,
+everything hangs as high as it can on the marks instead, and a length may be longer or shorter than
+the rounded one.
+
 Once the rods are settled, there are two more refusals, which also exit with 1:
 
 | It says | Meaning |
 |-|-|
-| ``the string that you chose for `low` can't hang clear`` | That's the first `string` line that can't be kept along with those before it, however the other strings are tied. |
-| `the mobile reaches 310 mm below the ceiling, and the max drop is 309 mm` | With the strings that you chose, it can't hang any higher. |
+| ``the string that you chose for `low` can't hang clear`` | That's the first `string` line that can't be kept along with those before it, however the other strings are tied. If your strings could all be kept but for the rounding, it's the first that can't be kept with the others on the marks. |
+| `the mobile reaches 310 mm below the ceiling, and the max drop is 309 mm` | With the strings that you chose, and the rest on the marks if you gave a step, it can't hang any higher. |
 
 ## How sure it is
 
@@ -123,11 +133,15 @@ proved that no list is written for a mobile that fails the check, and that in on
   them in their planned order within the rules. Putting that into words is only tested.
 - With the lengths that are worked out, pieces and rods on different levels are at least the clearance
   apart in height, and nothing is below the max drop. Each string has the length that you chose, if
-  you did, and none is shorter than you allow. No other lengths that keep these rules would hang
-  anything higher. Putting each length on its row of the list is only tested.
-- You're refused over a chosen string only if no lengths would keep it along with those before it,
-  though some would keep those. You're refused over the drop only if no lengths would stay within it,
-  and the reach that you're given is the least that any could have.
+  you did, and otherwise is a whole number of steps. None is shorter than you allow. Putting each
+  length on its row of the list is only tested.
+- With no step, or one of 1 mm, no other lengths that keep these rules would hang anything higher.
+  With a larger step you get those lengths rounded up, unless they'd break the clearance or the max
+  drop. Then no other lengths on the marks that keep the rules would hang anything higher.
+- You're refused over a chosen string only if no lengths on the marks would keep all that you chose,
+  and the one that's named is the first to clash, as the table above says. You're refused over the
+  drop only if no lengths on the marks would stay within it, and the reach that you're given is the
+  least that any could have. With no step, every millimeter is a mark.
 
 **Only tested:**
 
@@ -150,6 +164,7 @@ proved that no list is written for a mobile that fails the check, and that in on
   random refusals with their plans, and for small ones that say "at least", try every drilling of a
   rod that's a millimeter shorter.
 - The `STRINGS` section's rows and total, the words of its two refusals, and that strings change nothing
-  else on the list. The tests compare hundreds of random plans with a slow model.
+  else on the list. The tests compare hundreds of random plans with a slow model, with a step and
+  without.
 - Choosing the shortest rods, swapping rods to save a counterweight, and spreading the holes. These
   only have examples.
