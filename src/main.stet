@@ -24,7 +24,8 @@ claim before sheet.write(wanted, top, _) {
   last plan.read returned wanted and rules.is_as_planned(top, wanted)
 }
 
-// Nor with strings that break a rule or hang lower than they need to, nor without those asked for.
+// Nor with strings that break a rule, or hang lower than the rules and the rounding call for, nor
+// without those asked for.
 claim before sheet.write(wanted, _, worked_out) {
   if worked_out is some(hanging) { hanging.is_right_for(wanted) } else { wanted.strings is none }
 }
