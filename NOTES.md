@@ -6,6 +6,9 @@
   lengths on the marks wouldn't, against rule 11. Those rules win, and such a plan gets the highest
   lengths on the marks, which may be longer or shorter than the rounded ones. Would you like those
   for every plan? They never hang lower, but 137 mm could then become 130 mm.
+- If even those lengths pass the max drop, "the rounded reach" in the refusal is taken to be theirs,
+  so it's still the least max drop that would do. With a `string` line, that can be 260 mm where the
+  list with no max drop says 270 mm. Would you rather be told 270 mm?
 - A chosen string may hang clear only if some other string is off the marks. That plan is refused,
   since rule 11 is taken to count rule 12 among "these rules". Would you rather have the odd length?
 
