@@ -99,7 +99,7 @@ Once the rods are settled, there are two more refusals, which also exit with 1:
 
 | It says | Meaning |
 |-|-|
-| ``the string that you chose for `low` can't hang clear`` | That's the first `string` line that can't be kept along with those before it, however the other strings are tied. If your strings could all be kept but for the rounding, it's the first that can't be kept with the others on the marks. |
+| ``the string that you chose for `low` can't hang clear`` | That's the first `string` line that can't be kept along with those before it, however the other strings are tied. If your strings could all be kept but for the rounding, it's the first that can't be kept along with those before it and with all the rest on the marks, even those that you chose on later lines. |
 | `the mobile reaches 310 mm below the ceiling, and the max drop is 309 mm` | With the strings that you chose, and the rest on the marks if you gave a step, it can't hang any higher. |
 
 ## How sure it is
@@ -113,6 +113,7 @@ brush a string that passes it. None of them says that a mobile will be found, or
 proved that no list is written for a mobile that fails the check, and that in one that passes:
 
 - Every rod balances exactly, counting its own weight, its counterweight and all that hangs below it.
+  So the two sides of each `Check` sum are equal.
 - Pieces and rods on the same level stay the clearance apart, however the rods turn.
 - No hole is closer to an end or to another hole than you allow.
 - No counterweight is heavier, or closer to an end, than you allow.
@@ -125,23 +126,30 @@ proved that no list is written for a mobile that fails the check, and that in on
 - A rod only gets a counterweight if no holes that keep the rules would balance it without one, with
   the same things hanging from it in the same order. Another rod, or other holes in a lower one, might
   still have saved it.
-- The steps that the list is worded from have each arm once, from the bottom up, with its level and
-  the arm above it. An arm's rows have just its holes and its counterweight, at the checked marks and
-  with the checked weights. The two sides of each `Check` sum are equal.
-- If a list is printed, it's the text that was written for the checked mobile.
-- If the search reports a length as the least that an arm's parts need, no shorter rod could hold
-  them in their planned order within the rules. Putting that into words is only tested.
-- With the lengths that are worked out, pieces and rods on different levels are at least the clearance
-  apart in height, and nothing is below the max drop. Each string has the length that you chose, if
-  you did, and otherwise is a whole number of steps. None is shorter than you allow. Putting each
-  length on its row of the list is only tested.
-- With no step, or one of 1 mm, no other lengths that keep these rules would hang anything higher.
-  With a larger step you get those lengths rounded up, unless they'd break the clearance or the max
-  drop. Then no other lengths on the marks that keep the rules would hang anything higher.
-- You're refused over a chosen string only if no lengths on the marks would keep all that you chose,
-  and the one that's named is the first to clash, as the table above says. You're refused over the
-  drop only if no lengths on the marks would stay within it, and the reach that you're given is the
-  least that any could have. With no step, every millimeter is a mark.
+- Before it's put into words, the list has each arm once, from the bottom up, with its level and the
+  arm above it. An arm's rows are just its holes and its counterweight, with the positions and weights
+  that were checked.
+- If a list is printed, it's the one that was written for the checked mobile.
+- If the search finds that an arm's parts need at least some length, no shorter rod could hold them
+  in their planned order within the rules. Putting that into words is only tested.
+
+**Proved of the strings, with no check needed.** Here, "on the marks" means that every string that you
+didn't choose is a whole number of steps. With no step, every millimeter is a mark.
+
+- Pieces and rods on different levels are at least the clearance apart in height, and nothing is below
+  the max drop.
+- Each string that you chose has your length, the rest are on the marks, and none is shorter than you
+  allow.
+- Before rounding, everything hangs as high as these rules allow.
+- With a step, the lengths that you didn't choose are rounded up. If that would break the clearance or
+  the max drop, everything hangs as high as it can on the marks instead.
+- You're refused over a chosen string only if no lengths on the marks would keep all that you chose.
+  The string that's named is the first to clash, as the table of refusals says.
+- You're refused over the drop only if no lengths on the marks would stay within it. The reach that
+  you're given is the least that they allow.
+
+It's proved that the strings take every piece and arm of the mobile into account. That none is counted
+twice is only tested, as is putting each length on its own row of the list.
 
 **Only tested:**
 
@@ -167,4 +175,4 @@ proved that no list is written for a mobile that fails the check, and that in on
   else on the list. The tests compare hundreds of random plans with a slow model, with a step and
   without.
 - Choosing the shortest rods, swapping rods to save a counterweight, and spreading the holes. These
-  only have examples.
+  only have examples, and the swapping misses some savings (see REVIEWS.md).
