@@ -201,6 +201,77 @@ test "a refusal says that the longer rods went to other arms, whoever chose them
   })
 }
 
+const oak_or_gum = """
+  piece wren: 47 g, 40 mm
+  piece robin: 55 g, 40 mm
+  piece galah: 31 g, 110 mm
+  rod pine: 130 mm, 5 g
+  rod oak: 160 mm, 8 g
+  rod gum: 420 mm, 13 g
+  arm low: wren, robin
+  arm top: galah, low
+
+  """
+
+test "an arm isn't put on a long rod when a shorter one balances exactly too" with scenarios {
+  stdout = """
+    DRILLING LIST
+    The mobile weighs 146 g, and turns in a circle 308 mm across.
+    Holes are at least 10 mm from an end, and 10 mm from each other.
+    Things on the same level pass at least 10 mm apart.
+    Mark one end of each rod, and measure from it to the center of each hole.
+
+    1. Arm low, on level 1: use rod pine (130 mm, 5 g)
+       10 mm  drill  for wren (47 g)
+       65 mm  drill  BALANCE POINT, hangs from arm top
+      112 mm  drill  for robin (55 g)
+      Check (g x mm): 47 x 55 = 55 x 47
+
+    2. Arm top, on level 0: use rod oak (160 mm, 8 g)
+       12 mm  drill  for galah (31 g)
+      111 mm  drill  BALANCE POINT, hangs from the ceiling
+      142 mm  drill  for arm low (107 g)
+      Check (g x mm): 31 x 99 + 8 x 31 = 107 x 31
+
+    Cut the strings so that each level hangs clear below the one above it.
+    Rods left over: gum
+
+    """
+  with_tool(() => {
+    expect run_command("", input: oak_or_gum) == CommandResult { stdout }
+  })
+}
+
+test "a long rod that was chosen is kept, though a shorter one would do" with scenarios {
+  input = oak_or_gum.replace("arm top", "arm top on gum")
+  stdout = """
+    DRILLING LIST
+    The mobile weighs 151 g, and turns in a circle 688 mm across.
+    Holes are at least 10 mm from an end, and 10 mm from each other.
+    Things on the same level pass at least 10 mm apart.
+    Mark one end of each rod, and measure from it to the center of each hole.
+
+    1. Arm low, on level 1: use rod pine (130 mm, 5 g)
+       10 mm  drill  for wren (47 g)
+       65 mm  drill  BALANCE POINT, hangs from arm top
+      112 mm  drill  for robin (55 g)
+      Check (g x mm): 47 x 55 = 55 x 47
+
+    2. Arm top, on level 0: use rod gum (420 mm, 13 g)
+       22 mm  drill  for galah (31 g)
+      311 mm  drill  BALANCE POINT, hangs from the ceiling
+      407 mm  drill  for arm low (107 g)
+      Check (g x mm): 31 x 289 + 13 x 101 = 107 x 96
+
+    Cut the strings so that each level hangs clear below the one above it.
+    Rods left over: oak
+
+    """
+  with_tool(() => {
+    expect run_command("", input: input) == CommandResult { stdout }
+  })
+}
+
 const tall_pair = """
   piece wren: 10 g, 100 mm, 60 mm tall
   piece robin: 10 g, 100 mm, 80 mm tall
