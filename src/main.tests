@@ -3,7 +3,7 @@ import random
 import server/scenarios { CommandResult, run_command, start_command }
 import ./drilling { Style }
 import ./effort { Effort }
-import ./maker { Project }
+import ./maker { Kind, Project, counterweights_on }
 import ./row { Load, Row }
 import ./small_rods { SmallRod }
 import ./stringer { Stringer }
@@ -766,6 +766,34 @@ test "an untidy plan that chooses its own rods gets the mobile that was meant" {
   }
 
   expect made > 200
+}
+
+fn list_for(project: Project) -> Text? {
+  drilling_list(project.plan_file()) catch NoDesign.no_fit(_) { return none }
+}
+
+// It has up to four arms, and about one in three has some of its rods chosen.
+fn project_with_six_rods(seed: Int, kind: Kind) -> Project {
+  var project = Project(seed, kind), rng = random.new(u64(seed + 1_000_000))
+  project.stock_up(6, kind, edit rng)
+  if rng.below(4) == 0 { project.choose_rods(edit rng) }
+  project
+}
+
+test "no arm could take a shorter leftover rod and get a list with no more counterweights" {
+  set_time_limit(120s)
+  kind = each(Kind.all)
+  var compared = 0
+  for seed in 0..400 {
+    project = project_with_six_rods(seed, kind)
+    list = list_for(project) else continue
+    for other in project.shorter_choices(list).filter_map(list_for) {
+      expect counterweights_on(other) > counterweights_on(list)
+      compared += 1
+    }
+  }
+
+  expect compared > 100
 }
 
 test "the strings are listed or refused as the model says, and change nothing else" {

@@ -95,6 +95,14 @@ pub fn Project.choose_rods(edit self, edit rng: random.Rng) {
   }
 }
 
+// Adds rods until there are this many. Each weighs as much as one of the others.
+pub fn Project.stock_up(edit self, count: Int, kind: Kind, edit rng: random.Rng) {
+  for rod in @rods.size..count {
+    weight = @rods["rod{rng.below(rod)}"].weight
+    @rods["rod{rod}"] = Wood { weight, size: kind.shortest + rng.below(kind.lengths) }
+  }
+}
+
 // Cuts about half of the rods to a third of their length, so that any arm may be short of room.
 pub fn Project.shorten_rods(edit self, edit rng: random.Rng) {
   for name in @rods.keys() {
@@ -161,6 +169,40 @@ fn read_list(list: Str) -> Map<Text, Made> {
   }
 
   made
+}
+
+pub fn counterweights_on(list: Str) -> Int {
+  read_list(list).count((_, arm) => not arm.counterweights.is_empty())
+}
+
+// The same project, with each arm's rod chosen as it is on the list.
+pub fn Project.on_rods_of(self, list: Str) -> Project {
+  Project { ..self, chosen_rods: Map.of_pairs(read_list(list).map((arm, it) => (arm, it.rod))) }
+}
+
+// Each way to move one arm whose rod wasn't chosen to a shorter rod that the list leaves over, with
+// the others keeping theirs.
+pub fn Project.shorter_choices(self, list: Str) -> List<Project> {
+  listed = @on_rods_of(list)
+  var choices = List<Project>()
+  for arm, own in listed.chosen_rods {
+    if @chosen_rods.has(arm) { continue }
+    for rod in listed.free_rods() {
+      if @rods[rod].size < @rods[own].size { choices.push(listed.choosing(arm, rod)) }
+    }
+  }
+
+  choices
+}
+
+fn Project.free_rods(self) -> List<Text> {
+  @rods.keys().filter(rod => not @chosen_rods.values().has(rod))
+}
+
+fn Project.choosing(self, arm: Str, rod: Str) -> Project {
+  var project = self
+  project.chosen_rods[arm] = rod
+  project
 }
 
 // Where a piece or a rod may be along a line, in half millimeters from some string. Things come
