@@ -29,6 +29,11 @@
 11. I'm refused over strings or the drop only if no lengths would keep these rules.
 12. If I give a step, every string whose length I didn't choose is tied at a whole number of steps.
 13. A plan that gives no step has nothing rounded, and gets the same list as with a step of 1 mm.
+14. In a small plan, no arm whose rod I didn't choose could take a shorter leftover rod, with the
+    others keeping theirs, and get a list with no more counterweights.
+
+A small plan has up to four arms and six rods, and no rod that's too hard to work out. Its list is
+compared with those that I'd get by choosing every rod with `on`.
 
 ## Other rules
 - A thing's level is the number of rods above it, so a lower rod may turn underneath a higher piece.

@@ -1,5 +1,6 @@
 // Turns a plan into a finished mobile. The search proposes one, and the checks decide.
 import ./checks
+import ./choosing
 import ./effort { Effort }
 import ./fitting { GaveUp, NoFit, Stuck }
 import ./mobile { Arm }
@@ -49,9 +50,6 @@ fn explain_rods(stuck: Stuck) -> Text {
   }
 }
 
-// A billion steps are a second or two of work.
-fn steps_to_fit(plan: Plan) -> Int { 1_500_000_000 + 30_000_000 * plan.arms.size }
-
 pub fn design(plan: Plan) -> Arm {
   claim if succeeds { rules.are_kept(:arm(result), plan.limits) }
   claim if succeeds { rules.is_as_planned(result, plan) }
@@ -63,7 +61,7 @@ pub fn design(plan: Plan) -> Arm {
 
   if plan.rods.size < plan.arms.size { fail NoDesign.too_few_rods(plan.arms.size, plan.rods.size) }
 
-  var shop = Workshop(plan, Effort { steps_left: steps_to_fit(plan) })
+  var shop = Workshop(plan, Effort { steps_left: fitting.steps_to_fit(plan) })
   var done = fitting.fit(edit shop) catch e {
     match e {
       NoFit(no_fit) => fail NoDesign.no_fit(no_fit)
@@ -72,6 +70,7 @@ pub fn design(plan: Plan) -> Arm {
   }
 
   refining.refine(edit shop, edit done)
+  choosing.improve(edit shop, edit done)
 
   top = workshop.assemble(plan, plan.arms.size - 1, done)
   if not checks.is_sound(:arm(top), plan.limits) { panic("the search broke one of the rules") }

@@ -42,6 +42,7 @@ pub data NoFit { closest: Stuck, tried_every_rod: Bool }
 pub data GaveUp { arm: Text }
 
 type Search {
+  rods: List<Size>? = none,  // Each arm's rod, unless the search is to pick them.
   done: List<Drilled> = [],
   has_skipped_a_detour: Bool = false,
   closest: (Int, Stuck)? = none,  // The furthest arm that the search has been stuck on.
@@ -52,26 +53,50 @@ spec fn Search.has_no_false_minimum(self, plan: Plan) -> Bool {
   if @closest is some((_, stuck)) { stuck.gives_no_false_minimum(plan) }
 }
 
+// A billion steps are a second or two of work.
+pub fn steps_to_fit(plan: Plan) -> Int { 1_500_000_000 + 30_000_000 * plan.arms.size }
+
 // The plan has to have a rod for each arm.
 pub fn fit(edit shop: Workshop) -> List<Drilled> {
   claim shop.plan == old shop.plan
   claim if succeeds { is_up_to_date(shop.plan, result) }
   claim if fails NoFit(no_fit) { no_fit.closest.gives_no_false_minimum(shop.plan) }
 
-  var search = Search {}, detours = 0
-  loop {
-    search.has_skipped_a_detour = false
-    fits = search.finish(edit shop, detours) catch OutOfEffort {} {
-      arm = search.done.size
-      if search.closest is some((furthest, _)) and furthest >= arm {
-        search.refuse(has_effort_left: false)
-      }
-
-      fail GaveUp { arm: shop.plan.arms[arm].name }
+  var search = Search {}
+  fits = search.run(edit shop) catch OutOfEffort {} {
+    arm = search.done.size
+    if search.closest is some((furthest, _)) and furthest >= arm {
+      search.refuse(has_effort_left: false)
     }
 
-    if fits { return search.done }
-    if not search.has_skipped_a_detour { search.refuse(has_effort_left: true) }
+    fail GaveUp { arm: shop.plan.arms[arm].name }
+  }
+
+  if not fits { search.refuse(has_effort_left: true) }
+  search.done
+}
+
+// Finds what `fit` would if the plan chose these rods, or none where that would be refused.
+pub fn fit_on(edit shop: Workshop, rods: [Size]) -> List<Drilled>? {
+  claim shop.plan == old shop.plan
+  claim if succeeds and result is some(done) { is_up_to_date(shop.plan, done) }
+
+  var search = Search { rods }
+  if search.run(edit shop) { search.done } else { none }
+}
+
+// Allows ever more detours, until the arms fit or there are no more to take.
+fn Search.run(edit self, edit shop: Workshop) -> Bool {
+  proved require is_up_to_date(shop.plan, @done), @has_no_false_minimum(shop.plan)
+  claim shop.plan == old shop.plan
+  claim @has_no_false_minimum(shop.plan)
+  claim if succeeds { is_up_to_date(shop.plan, @done) }
+
+  var detours = 0
+  loop {
+    @has_skipped_a_detour = false
+    if @finish(edit shop, detours) { return true }
+    if not @has_skipped_a_detour { return false }
     detours += 1
   }
 }
@@ -95,7 +120,7 @@ fn Search.finish(edit self, edit shop: Workshop, detours: Int) -> Bool {
   if arm == shop.plan.arms.size { return true }
 
   job = shop.prepare(arm, @done)
-  rods = shop.rods_for(arm, @done)
+  rods: List<Size> = if @rods is some(given) { [given[arm]] } else { shop.rods_for(arm, @done) }
   var tried = List<Load>()
   for rod in rods {
     first_on_rod = tried.size

@@ -3,12 +3,12 @@ import ./drilling { Style }
 import ./effort { OutOfEffort }
 import ./workshop { Drilled, TooHard, Workshop, is_job_for, is_up_to_date, is_well_drilled }
 
-const steps_for_each_pass = 750_000_000
+pub const steps_for_each_pass = 750_000_000
 
 // The mobile is sound after every change, so running out of effort only ends the improvements.
 pub fn refine(edit shop: Workshop, edit done: List<Drilled>) {
   proved require is_up_to_date(shop.plan, done)
-  claim is_up_to_date(old shop.plan, done)
+  claim shop.plan == old shop.plan and is_up_to_date(shop.plan, done)
 
   shop.renew_effort(steps_for_each_pass)
   shed_counterweights(edit shop, edit done) catch OutOfEffort {} {}
@@ -59,7 +59,7 @@ fn with_better_rod(edit shop: Workshop, done: [Drilled], arm: Size) -> List<Dril
 }
 
 // Moves each arm's holes out toward its ends, unless that takes another counterweight.
-fn spread_out(edit shop: Workshop, edit done: List<Drilled>) {
+pub fn spread_out(edit shop: Workshop, edit done: List<Drilled>) {
   proved require is_up_to_date(shop.plan, done)
   claim shop.plan == old shop.plan and is_up_to_date(shop.plan, done)
 
@@ -74,7 +74,7 @@ fn spread_out(edit shop: Workshop, edit done: List<Drilled>) {
   }
 }
 
-fn counterweights(done: [Drilled]) -> Int {
+pub fn counterweights(done: [Drilled]) -> Int {
   done.count(arm => arm.drilling.counterweight is not none)
 }
 

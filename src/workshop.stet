@@ -49,7 +49,7 @@ pub type Workshop {
   shortest_first: List<Size>,
   // A search that turns back meets the same row on the same rod many times.
   known: Map<(Row, Size, Style), Drilling?> = Map(),
-  too_hard: Set<(Row, Size, Style)> = Set(),
+  too_hard: Map<(Row, Size, Style), Int> = Map(),  // The steps that weren't enough.
 }
   claim every key, found in @known {
     if found?.counterweight is not none {
@@ -75,6 +75,16 @@ fn Workshop.steps_for_a_rod(self) -> Int {
   reserve = @budget / 3
   max(@effort.steps_left - reserve, min(reserve / 20, @effort.steps_left))
 }
+
+// The first rod that's tried for a plan gets at least this many steps.
+const steps_for_a_full_try = 1_000_000_000
+
+// A rod may have been passed over just because the effort was running low.
+pub fn Workshop.forget_hurried_tries(edit self) {
+  @too_hard.retain((_, steps) => steps >= steps_for_a_full_try)
+}
+
+pub fn Workshop.has_met_a_hard_rod(self) -> Bool { not @too_hard.is_empty() }
 
 // The rods that an arm could take, shortest first, and only one of any that are alike.
 pub fn Workshop.rods_for(edit self, arm: Size, done: [Drilled]) -> List<Size> {
@@ -134,7 +144,7 @@ pub fn Workshop.drill(edit self, job: Job, rod: Size, style: Style) -> Drilled? 
     {
       @known[key] = drilling.drill(job.row, @plan.rods[rod], style, edit allowance)
     } catch OutOfEffort {} {
-      @too_hard.add(key)
+      @too_hard[key] = allowed
     }
 
     @effort.spend(allowed - allowance.steps_left)
