@@ -874,6 +874,27 @@ test "no arm could take a shorter leftover rod and get a list with no more count
   expect compared > 100
 }
 
+test "a list is one that some choice of every rod gets, and none gets fewer counterweights" {
+  set_time_limit(120s)
+  kind = each(Kind.all)
+  var helped = 0, largest = 0
+  for seed in 0..100 {
+    project = project_with_six_rods(seed, kind)
+    others = project.full_choices().filter_map(list_for)
+    list = list_for(project) else {
+      expect others.is_empty()
+      continue
+    }
+
+    expect counterweights_on(list) == others.map(other => counterweights_on(other)).min()
+    expect others.has(list)
+    if counterweights_on(list) > 0 { helped += 1 }
+    if project.arms.size == 4 { largest += 1 }
+  }
+
+  expect helped > 10 and largest > 10
+}
+
 test "the strings are listed or refused as the model says, and change nothing else" {
   set_time_limit(120s)
   has_step = each(false, true)

@@ -180,6 +180,13 @@ pub fn Project.on_rods_of(self, list: Str) -> Project {
   Project { ..self, chosen_rods: Map.of_pairs(read_list(list).map((arm, it) => (arm, it.rod))) }
 }
 
+// Each way to choose a rod for every arm that has none chosen yet.
+pub fn Project.full_choices(self) -> List<Project> {
+  arms = @arms.keys()
+  arm = arms.first_where(it => not @chosen_rods.has(it)) else return [self]
+  @free_rods().flat_map(rod => @choosing(arm, rod).full_choices())
+}
+
 // Each way to move one arm whose rod wasn't chosen to a shorter rod that the list leaves over, with
 // the others keeping theirs.
 pub fn Project.shorter_choices(self, list: Str) -> List<Project> {
