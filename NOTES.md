@@ -31,6 +31,8 @@
 13. A plan that gives no step has nothing rounded, and gets the same list as with a step of 1 mm.
 14. In a small plan, no arm whose rod I didn't choose could take a shorter leftover rod, with the
     others keeping theirs, and get a list with no more counterweights.
+15. In a small plan, no other choice of rods that keeps those I chose gets a list with fewer
+    counterweights.
 
 A small plan has up to four arms and six rods, and no rod that's too hard to work out. Its list is
 compared with those that I'd get by choosing every rod with `on`.
@@ -48,8 +50,9 @@ compared with those that I'd get by choosing every rod with `on`.
 - A rod needs room to turn just as a piece does. The balance point is a hole like any other, so
   nothing hangs directly under it.
 - An arm can hold a single thing, which the rod's own weight then balances.
-- Each arm gets the shortest rod that works, smallest arm first. A different rod is used, even a much
-  longer one, if that saves a counterweight.
+- Each arm is first given the shortest rod that works, smallest arm first. Fewer counterweights beat
+  shorter rods, however light the counterweights and however long the rods. A list that keeps rules 14
+  and 15 is never traded for another.
 - Holes go near the ends and evenly between them, unless the arm above needs the room or that would
   take another counterweight.
 - A rod has one counterweight at most, inside the end margins. Its mark can be a hole's, and then it

@@ -2,6 +2,7 @@
 // gives way to one that's better.
 import ./effort { OutOfEffort }
 import ./fitting
+import ./plan { Plan }
 import ./refining { counterweights }
 import ./workshop { Drilled, Workshop, is_up_to_date }
 
@@ -17,9 +18,46 @@ pub fn improve(edit shop: Workshop, edit done: List<Drilled>) {
   claim is_up_to_date(old shop.plan, done)
   claim counterweights(done) <= counterweights(old done)
 
+  if shop.plan.arms.all(arm => arm.rod is not none) { return }
+
   shop.forget_hurried_tries()
   shop.renew_effort(steps_for_each_pass)
+  save_counterweights(edit shop, edit done, []) catch OutOfEffort {} {}
+
+  shop.renew_effort(steps_for_each_pass)
   shorten_rods(edit shop, edit done) catch OutOfEffort {} {}
+}
+
+// Tries every choice of rods that starts with these.
+fn save_counterweights(edit shop: Workshop, edit best: List<Drilled>, rods: [Size]) {
+  proved require is_up_to_date(shop.plan, best)
+  claim shop.plan == old shop.plan and is_up_to_date(shop.plan, best)
+  claim best == old best or counterweights(best) < counterweights(old best)
+
+  if rods.size == shop.plan.arms.size {
+    other = make_on(edit shop, rods) else return
+    if counterweights(other) < counterweights(best) { best = other }
+    return
+  }
+
+  started = fit_on(edit shop, rods) else return
+  for rod in shop.rods_for(rods.size, started) {
+    if sure_counterweights(shop.plan, started) >= counterweights(best) { return }
+    save_counterweights(edit shop, edit best, rods + [rod])
+  }
+}
+
+// An arm of pieces needs its counterweight however the other arms are drilled. Any other might lose
+// its own when an arm below it is drilled again.
+fn sure_counterweights(plan: Plan, started: [Drilled]) -> Int {
+  var count = 0
+  for arm, drilled in started {
+    if plan.arms[arm].holds_only_pieces() and drilled.drilling.counterweight is not none {
+      count += 1
+    }
+  }
+
+  count
 }
 
 // One arm's move can free a rod for another, or change what that one has to balance.
@@ -55,10 +93,13 @@ fn make_on(edit shop: Workshop, rods: [Size]) -> List<Drilled>? {
   claim shop.plan == old shop.plan
   claim if succeeds and result is some(made) { is_up_to_date(shop.plan, made) }
 
-  if is_compared_in_full(shop) { shop.renew_effort(fitting.steps_to_fit(shop.plan)) }
-  var done = try fitting.fit_on(edit shop, rods)
-
+  var done = try fit_on(edit shop, rods)
   if is_compared_in_full(shop) { shop.renew_effort(refining.steps_for_each_pass) }
   refining.spread_out(edit shop, edit done)
   done
+}
+
+fn fit_on(edit shop: Workshop, rods: [Size]) -> List<Drilled>? {
+  if is_compared_in_full(shop) { shop.renew_effort(fitting.steps_to_fit(shop.plan)) }
+  fitting.fit_on(edit shop, rods)
 }

@@ -42,7 +42,7 @@ pub data NoFit { closest: Stuck, tried_every_rod: Bool }
 pub data GaveUp { arm: Text }
 
 type Search {
-  rods: List<Size>? = none,  // Each arm's rod, unless the search is to pick them.
+  rods: List<Size>? = none,  // If these are given, just that many arms are fitted, on them.
   done: List<Drilled> = [],
   has_skipped_a_detour: Bool = false,
   closest: (Int, Stuck)? = none,  // The furthest arm that the search has been stuck on.
@@ -76,7 +76,8 @@ pub fn fit(edit shop: Workshop) -> List<Drilled> {
   search.done
 }
 
-// Finds what `fit` would if the plan chose these rods, or none where that would be refused.
+// Finds what `fit` would if the plan chose these rods, or none where that would be refused. With
+// rods for just the first arms, it stops after those.
 pub fn fit_on(edit shop: Workshop, rods: [Size]) -> List<Drilled>? {
   claim shop.plan == old shop.plan
   claim if succeeds and result is some(done) { is_up_to_date(shop.plan, done) }
@@ -117,7 +118,7 @@ fn Search.finish(edit self, edit shop: Workshop, detours: Int) -> Bool {
   }
 
   arm = @done.size
-  if arm == shop.plan.arms.size { return true }
+  if arm == (@rods?.size else shop.plan.arms.size) { return true }
 
   job = shop.prepare(arm, @done)
   rods: List<Size> = if @rods is some(given) { [given[arm]] } else { shop.rods_for(arm, @done) }
@@ -163,7 +164,7 @@ fn Search.note_stuck(edit self, shop: Workshop, job: Job, rods: [Size]) {
   longest = shop.plan.rods[rods[rods.size - 1]]
   stuck = Stuck {
     arm: shop.plan.arms[arm].name,
-    holds_only_pieces: shop.plan.arms[arm].parts.all(part => part is :piece(_)),
+    holds_only_pieces: shop.plan.arms[arm].holds_only_pieces(),
     least_length: job.row.least_length(),
     longest_rod: longest.length,
     shortage: shortage(shop.plan, arm, longest),

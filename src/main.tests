@@ -889,7 +889,7 @@ test "a list is one that some choice of every rod gets, and none gets fewer coun
     expect counterweights_on(list) == others.map(other => counterweights_on(other)).min()
     expect others.has(list)
     if counterweights_on(list) > 0 { helped += 1 }
-    if project.arms.size == 4 { largest += 1 }
+    if project.arms.size == kind.parts { largest += 1 }
   }
 
   expect helped > 10 and largest > 10

@@ -11,6 +11,8 @@ pub type PlannedPart = piece(Piece) | arm(Size)
 // `rod` is a position in the plan's `rods`, or none if any rod will do.
 pub data PlannedArm { name: Text, rod: Size?, parts: List<PlannedPart> }
 
+pub fn PlannedArm.holds_only_pieces(self) -> Bool { @parts.all(part => part is :piece(_)) }
+
 // The chosen strings are in the file's order, with each name spelled as its piece or arm spells it.
 pub data PlannedStrings { settings: StringSettings, chosen: List<ChosenString> }
 
