@@ -72,6 +72,30 @@ code=0
 [ "$code" = 1 ] && [ ! -s list ] && grep -qF 'the string that you chose for `a997`' err \
   || { echo "expected a clash, but it exited with $code: $(cat err)"; exit 1; }
 
+# No rod of this small plan is too hard by itself, but together they use up the first search's effort.
+expect_holes 17 <<PLAN
+piece p0: 2075.07 g, 80 mm
+piece p1: 2080.93 g, 70 mm
+piece p2: 2039.58 g, 30 mm
+piece p3: 536.63 g, 90 mm
+piece p4: 988.10 g, 60 mm
+piece p5: 894.37 g, 30 mm
+piece p6: 647.60 g, 30 mm
+piece p7: 1030.20 g, 100 mm
+piece p8: 1320.71 g, 60 mm
+piece p9: 994.67 g, 70 mm
+rod r0: 632 mm, 14.99 g
+rod r1: 832 mm, 42.41 g
+rod r2: 792 mm, 27.08 g
+rod r3: 208 mm, 9.17 g
+rod r4: 180 mm, 4.34 g
+rod r5: 318 mm, 14.43 g
+arm a0: p2, p1, a1, p0
+arm a1: a2, p3, a3
+arm a2: p5, p4
+arm a3: p7, p9, p6, p8
+PLAN
+
 # A search that would take far too long stops by itself, says so, and lists nothing.
 code=0
 "$PROGRAM" > list 2> err <<PLAN || code=$?
