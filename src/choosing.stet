@@ -13,38 +13,61 @@ fn is_compared_in_full(shop: Workshop) -> Bool {
   shop.plan.arms.size <= 4 and shop.plan.rods.size <= 6 and not shop.has_met_a_hard_rod()
 }
 
+fn chooses_every_rod(plan: Plan) -> Bool { plan.arms.all(arm => arm.rod is not none) }
+
+// The first search shares its effort among all the choices of rods, so it can run out though no one
+// rod is too hard. This gives each of a small plan's choices its own.
+pub fn search_again(edit shop: Workshop) -> List<Drilled>? {
+  claim shop.plan == old shop.plan
+  claim if result is some(made) { is_up_to_date(shop.plan, made) }
+
+  shop.forget_hurried_tries()
+  if chooses_every_rod(shop.plan) or not is_compared_in_full(shop) { return none }
+  first_within(edit shop, shop.plan.arms.size, []) catch OutOfEffort {} { none }
+}
+
 pub fn improve(edit shop: Workshop, edit done: List<Drilled>) {
   proved require is_up_to_date(shop.plan, done)
   claim is_up_to_date(old shop.plan, done)
   claim counterweights(done) <= counterweights(old done)
 
-  if shop.plan.arms.all(arm => arm.rod is not none) { return }
+  if chooses_every_rod(shop.plan) { return }
 
   shop.forget_hurried_tries()
   shop.renew_effort(steps_for_each_pass)
-  save_counterweights(edit shop, edit done, []) catch OutOfEffort {} {}
+  save_counterweights(edit shop, edit done) catch OutOfEffort {} {}
 
   shop.renew_effort(steps_for_each_pass)
   shorten_rods(edit shop, edit done) catch OutOfEffort {} {}
 }
 
-// Tries every choice of rods that starts with these.
-fn save_counterweights(edit shop: Workshop, edit best: List<Drilled>, rods: [Size]) {
-  proved require is_up_to_date(shop.plan, best)
-  claim shop.plan == old shop.plan and is_up_to_date(shop.plan, best)
-  claim best == old best or counterweights(best) < counterweights(old best)
+fn save_counterweights(edit shop: Workshop, edit done: List<Drilled>) {
+  proved require is_up_to_date(shop.plan, done)
+  claim shop.plan == old shop.plan and is_up_to_date(shop.plan, done)
+  claim counterweights(done) <= counterweights(old done)
+
+  while first_within(edit shop, counterweights(done) - 1, []) is some(fewer) { done = fewer }
+}
+
+// Tries each choice of rods that starts with these, until one has `allowed` counterweights at most.
+fn first_within(edit shop: Workshop, allowed: Int, rods: [Size]) -> List<Drilled>? {
+  claim shop.plan == old shop.plan
+  claim if succeeds and result is some(made) {
+    is_up_to_date(shop.plan, made) and counterweights(made) <= allowed
+  }
 
   if rods.size == shop.plan.arms.size {
-    other = make_on(edit shop, rods) else return
-    if counterweights(other) < counterweights(best) { best = other }
-    return
+    made = try make_on(edit shop, rods)
+    return if counterweights(made) <= allowed { made } else { none }
   }
 
-  started = fit_on(edit shop, rods) else return
+  started = try fit_on(edit shop, rods)
+  if sure_counterweights(shop.plan, started) > allowed { return none }
   for rod in shop.rods_for(rods.size, started) {
-    if sure_counterweights(shop.plan, started) >= counterweights(best) { return }
-    save_counterweights(edit shop, edit best, rods + [rod])
+    if first_within(edit shop, allowed, rods + [rod]) is some(made) { return made }
   }
+
+  none
 }
 
 // An arm of pieces needs its counterweight however the other arms are drilled. Any other might lose

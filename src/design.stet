@@ -7,7 +7,7 @@ import ./mobile { Arm }
 import ./plan { Plan }
 import ./refining
 import ./rules
-import ./workshop { Workshop }
+import ./workshop { Drilled, Workshop }
 
 pub type NoDesign = too_few_rods(arms: Int, rods: Int) | no_fit(NoFit) | gave_up(arm: Text)
 
@@ -62,18 +62,30 @@ pub fn design(plan: Plan) -> Arm {
   if plan.rods.size < plan.arms.size { fail NoDesign.too_few_rods(plan.arms.size, plan.rods.size) }
 
   var shop = Workshop(plan, Effort { steps_left: fitting.steps_to_fit(plan) })
-  var done = fitting.fit(edit shop) catch e {
-    match e {
-      NoFit(no_fit) => fail NoDesign.no_fit(no_fit)
-      GaveUp(gave_up) => fail NoDesign.gave_up(gave_up.arm)
-    }
-  }
-
-  refining.refine(edit shop, edit done)
+  var done = first_mobile(edit shop)
   choosing.improve(edit shop, edit done)
 
   top = workshop.assemble(plan, plan.arms.size - 1, done)
   if not checks.is_sound(:arm(top), plan.limits) { panic("the search broke one of the rules") }
   if not checks.follows_plan(top, plan) { panic("the search didn't follow the plan") }
   top
+}
+
+fn first_mobile(edit shop: Workshop) -> List<Drilled> {
+  claim shop.plan == old shop.plan
+  claim if succeeds { workshop.is_up_to_date(shop.plan, result) }
+  claim if fails NoDesign.no_fit(no_fit) { no_fit.closest.gives_no_false_minimum(shop.plan) }
+
+  var done = fitting.fit(edit shop) catch e {
+    refusal: NoDesign = match e {
+      NoFit(no_fit) => :no_fit(no_fit)
+      GaveUp(gave_up) => :gave_up(gave_up.arm)
+    }
+
+    if refusal is :no_fit(NoFit { tried_every_rod: true, .. }) { fail refusal }
+    return choosing.search_again(edit shop) else fail refusal
+  }
+
+  refining.refine(edit shop, edit done)
+  done
 }

@@ -754,6 +754,7 @@ test "a reader that goes away ends the tool with 141" with scenarios {
 }
 
 test "a mobile that's built from the printed list keeps every rule" {
+  set_time_limit(120s)
   var made = 0, with_counterweight = 0
   for seed in 0..1_000 {
     project = Project(seed, :real)

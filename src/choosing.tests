@@ -1,0 +1,63 @@
+import ./effort { Effort }
+import ./maker { Project, counterweights_on }
+import ./plan as plan_file
+import ./sheet
+
+fn fitted(edit shop: Workshop) -> List<Drilled>? {
+  fitting.fit(edit shop) catch _ { return none }
+}
+
+fn full_workshop(wanted: Plan) -> Workshop {
+  Workshop(wanted, Effort { steps_left: fitting.steps_to_fit(wanted) })
+}
+
+fn written(wanted: Plan, done: [Drilled]) -> Text {
+  sheet.write(wanted, workshop.assemble(wanted, wanted.arms.size - 1, done), none)
+}
+
+// The project's list before it's compared with any others, and after.
+fn before_and_after(project: Project) -> (Text, Text)? {
+  wanted = plan_file.read(project.plan_file())
+  var shop = full_workshop(wanted)
+  var done = try fitted(edit shop)
+  refining.refine(edit shop, edit done)
+  before = written(wanted, done)
+  improve(edit shop, edit done)
+  (before, written(wanted, done))
+}
+
+test "a list only changes if it had too many counterweights, or a rod that was too long" {
+  set_time_limit(120s)
+  var saved = 0, shortened = 0
+  for seed in 0..1_000 {
+    project = Project(seed, :real)
+    (before, after) = before_and_after(project) else continue
+    if counterweights_on(after) < counterweights_on(before) {
+      saved += 1
+    } else if after != before {
+      shorter = project.shorter_choices(before).filter_map(before_and_after)
+      expect shorter.any(lists => counterweights_on(lists.1) <= counterweights_on(before))
+      shortened += 1
+    }
+  }
+
+  expect saved > 5 and shortened > 5
+}
+
+test "a small plan that can be made is found again, wherever the first search's effort ran out" {
+  var found = 0
+  for seed in 0..300 {
+    wanted = plan_file.read(Project(seed, :real).plan_file())
+    if chooses_every_rod(wanted) { continue }  // Its one choice shares its effort with no other.
+    var unhurried = full_workshop(wanted)
+    can_be_made = fitted(edit unhurried) is not none
+    for steps_left in [3_000, 30_000] {
+      var shop = Workshop(wanted, Effort { steps_left })
+      if fitted(edit shop) is not none { continue }
+      expect (search_again(edit shop) is not none) == can_be_made
+      if can_be_made { found += 1 }
+    }
+  }
+
+  expect found > 100
+}
