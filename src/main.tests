@@ -703,13 +703,31 @@ test "a string that can't hang clear on the marks is refused, unless a later one
 
     """
   with_tool(() => {
-    expect run_command("", input: input)
-      == refusal(1, "the string that you chose for `wren` can't hang clear")
+    expect run_command("", input: input) == refusal(
+      1,
+      "the string that you chose for `wren` can't hang clear "
+        + "with the other strings rounded to 10 mm",
+    )
     expect run_command("", input: input + "string emu: 35 mm") == CommandResult { stdout }
 
     // The robin's string is now too short at any step.
     expect run_command("", input: input.replace("robin: 200", "robin: 100"))
       == refusal(1, "the string that you chose for `robin` can't hang clear")
+  })
+}
+
+test "a refusal gives the step only if the chosen strings could hang clear without it"
+    with scenarios {
+  chosen = "string low: 35 mm\nstring wren: 130 mm"
+  with_tool(() => {
+    expect run_command("", input: tall_emu + "shortest string: 32 mm\n" + chosen).exit_code == 0
+    expect run_command("", input: emu_on_marks + chosen) == refusal(
+      1,
+      "the string that you chose for `wren` can't hang clear "
+        + "with the other strings rounded to 10 mm",
+    )
+    expect run_command("", input: emu_on_marks + chosen.replace("130", "126"))
+      == refusal(1, "the string that you chose for `wren` can't hang clear")
   })
 }
 
