@@ -173,7 +173,10 @@ pub fn Stringer.rounding(self) -> Rounding {
 pub fn Stringer.refusal(self) -> Text? {
   match @rounding() {
     :no_lengths => @first_clash(step: 1)
-    :none_on_the_marks => @first_clash(@step else 1)
+    :none_on_the_marks => {
+      step = @step else panic("with no step, every length is on a mark")
+      "{@first_clash(step)} with the other strings rounded to {step} mm"
+    }
     else => {
       drop = try @max_drop
       reach = @reach(@final_depths())
