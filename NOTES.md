@@ -22,7 +22,7 @@
 6. A mistake in my file is pointed out, and never guessed at.
 7. If I'm told that an arm's parts need at least some length, no shorter rod could hold them within
    the rules.
-8. What a refusal says about my rods is true of my plan.
+8. What a refusal says about my rods and my step is true of my plan.
 9. With the strings tied as listed, any two pieces or rods on different levels stay at least the
    clearance apart in height.
 10. Every string is tied at the length that I chose, if I did, and none is shorter than I allow.
@@ -69,9 +69,9 @@ compared with those that I'd get by choosing every rod with `on`.
   close, or passes the max drop, does everything hang as high as it can on the marks instead. So a
   refusal over the drop gives the least reach that the marks allow.
 - A chosen string that can't hang clear even unrounded is refused as it would be without the step.
-  If only the marks are in the way, the refusal names the first `string` line that can't be kept with
-  those before it, as if the later ones weren't there. A plan whose lines can all be kept together is
-  never refused over them.
+  If only the marks are in the way, the refusal gives the step, whatever the max drop. It names the
+  first `string` line that can't be kept with those before it, as if the later ones weren't there. A
+  plan whose lines can all be kept together is never refused over them.
 - The strings' rows follow the list's order of arms, each from left to right, with the ceiling's last.
 - A height comes last on a piece's line. A piece that isn't hung needs none, and its height doesn't
   get the strings listed.

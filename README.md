@@ -95,11 +95,12 @@ two levels too close, or pass the max drop when other lengths on the marks would
 everything hangs as high as it can on the marks instead, and a length may be longer or shorter than
 the rounded one.
 
-Once the rods are settled, there are two more refusals, which also exit with 1:
+Once the rods are settled, there are three more refusals, which also exit with 1:
 
 | It says | Meaning |
 |-|-|
-| ``the string that you chose for `low` can't hang clear`` | That's the first `string` line that can't be kept along with those before it, however the other strings are tied. If your strings could all be kept but for the rounding, it's the first that can't be kept along with those before it and with all the rest on the marks, even those that you chose on later lines. |
+| ``the string that you chose for `low` can't hang clear`` | That's the first `string` line that can't be kept along with those before it, however the other strings are tied. |
+| ``the string that you chose for `low` can't hang clear with the other strings rounded to 10 mm`` | Your strings could all hang clear without `round strings to`. That's the first that can't be kept along with those before it and with all the rest on the marks, even those that you chose on later lines. |
 | `the mobile reaches 310 mm below the ceiling, and the max drop is 309 mm` | With the strings that you chose, and the rest on the marks if you gave a step, it can't hang any higher. |
 
 ## How sure it is
@@ -144,7 +145,8 @@ didn't choose is a whole number of steps. With no step, every millimeter is a ma
 - With a step, the lengths that you didn't choose are rounded up. If that would break the clearance or
   the max drop, everything hangs as high as it can on the marks instead.
 - You're refused over a chosen string only if no lengths on the marks would keep all that you chose.
-  The string that's named is the first to clash, as the table of refusals says.
+  The string that's named is the first to clash, as the table of refusals says. Your step is blamed
+  just when your strings could all be kept unrounded.
 - You're refused over the drop only if no lengths on the marks would stay within it. The reach that
   you're given is the least that they allow.
 
@@ -171,7 +173,7 @@ twice is only tested, as is putting each length on its own row of the list.
 - The words of a refusal, and that what it says about your rods is true. The tests compare hundreds of
   random refusals with their plans, and for small ones that say "at least", try every drilling of a
   rod that's a millimeter shorter.
-- The `STRINGS` section's rows and total, the words of its two refusals, and that strings change nothing
+- The `STRINGS` section's rows and total, the words of its refusals, and that strings change nothing
   else on the list. The tests compare hundreds of random plans with a slow model, with a step and
   without.
 - Choosing the shortest rods, swapping rods to save a counterweight, and spreading the holes. These

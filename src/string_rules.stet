@@ -90,16 +90,13 @@ pub spec fn stays_within(drop: Int, things: [Thing], depths: [Int]) -> Bool {
   depths.size == things.size and every at, thing in things { depths[at] + thing.height <= drop }
 }
 
-// No lengths on the marks would keep the chosen strings, and this is the first to clash. If they
-// couldn't be kept unrounded either, it's the one that would be named without a step.
-pub spec fn is_to_blame(name: Str, things: [Thing], plan: Plan) -> Bool {
+// No lengths on the marks would keep the chosen strings, and this is the first to clash at `step`.
+// That's the plan's own step if they could all be kept unrounded, and otherwise it's 1.
+pub spec fn is_to_blame(name: Str, step: Length, things: [Thing], plan: Plan) -> Bool {
   plan.strings is some(wanted)
     and not can_be_kept(wanted.chosen, things, wanted.settings.step, plan)
-    and if can_be_kept(wanted.chosen, things, 1, plan) {
-      is_first_to_clash(name, things, wanted.settings.step, plan)
-    } else {
-      is_first_to_clash(name, things, 1, plan)
-    }
+    and is_first_to_clash(name, things, step, plan)
+    and step == if can_be_kept(wanted.chosen, things, 1, plan) { wanted.settings.step } else { 1 }
 }
 
 // Each string that was chosen before this one can be kept with those before it, but this one can't.

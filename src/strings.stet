@@ -43,11 +43,14 @@ pub spec fn Hanging.is_right_for(self, plan: Plan) -> Bool {
     }
 }
 
-pub type NoStrings = not_clear(name: Text) | too_low(reach: Int, max_drop: Int)
+// The step is 1 if the chosen strings clash even unrounded.
+pub type NoStrings = not_clear(name: Text, step: Length) | too_low(reach: Int, max_drop: Int)
 
 pub fn NoStrings.explain(self) -> Text {
   match self {
-    :not_clear(name) => "the string that you chose for `{name}` can't hang clear"
+    :not_clear(name, 1) => "the string that you chose for `{name}` can't hang clear"
+    :not_clear(name, step) => "the string that you chose for `{name}` can't hang clear "
+      + "with the other strings rounded to {step} mm"
     :too_low(reach, max_drop) =>
       "the mobile reaches {reach} mm below the ceiling, and the max drop is {max_drop} mm"
   }
@@ -60,8 +63,8 @@ pub fn hang(plan: Plan) -> Hanging? {
     if result is some(hanging) { hanging.is_right_for(plan) } else { plan.strings is none }
   }
 
-  claim if fails NoStrings.not_clear(name) {
-    string_rules.is_to_blame(name, levels.top_down(plan), plan)
+  claim if fails NoStrings.not_clear(name, step) {
+    string_rules.is_to_blame(name, step, levels.top_down(plan), plan)
   }
 
   claim if fails NoStrings.too_low(reach, max_drop) {
@@ -95,7 +98,9 @@ fn tie_in_turn(plan: Plan, wanted: PlannedStrings, step: Length) -> Hanging {
   }
 
   claim if fails NoStrings(reason) {
-    reason is :not_clear(name) and is_first_to_clash(name, levels.top_down(plan), step, plan)
+    reason is :not_clear(name, blamed)
+      and blamed == step
+      and is_first_to_clash(name, levels.top_down(plan), step, plan)
   }
 
   var hanging = Hanging(levels.top_down(plan), plan.limits.clearance, wanted.settings, step)
@@ -110,7 +115,7 @@ fn tie_in_turn(plan: Plan, wanted: PlannedStrings, step: Length) -> Hanging {
     if not hanging.tie(at, string.length) {
       proof allows_all_that_the_rules_do(hanging, wanted.chosen[..count + 1], plan)
       prove not can_be_kept(wanted.chosen[..count + 1], things, step, plan)
-      fail NoStrings.not_clear(string.name)
+      fail NoStrings.not_clear(string.name, step)
     }
   }
 
@@ -138,7 +143,7 @@ fn move_to_marks(take unrounded: Hanging, plan: Plan, wanted: PlannedStrings) ->
   }
 
   claim if fails NoStrings(reason) {
-    reason is :not_clear(name) and string_rules.is_to_blame(name, things, plan)
+    reason is :not_clear(name, blamed) and string_rules.is_to_blame(name, blamed, things, plan)
   }
 
   var hanging = Hanging { ..unrounded, step: wanted.settings.step }
