@@ -222,7 +222,10 @@ test "an arm that was put right isn't blamed when the search gives up on a later
     arm middle on bar: emu, low
     arm top on beam: middle, row
     """
-  expect designed(text) fails NoDesign.gave_up("row")
+  expect designed(text) fails NoDesign(reason)
+    and reason.explain()
+      == "gave up on arm `row` after a long search on rod `dowel`, which you chose for it: "
+        + "try a longer rod, fewer things on it, or weights with fewer decimals"
 }
 
 test "a rod that's too hard to settle doesn't stop a longer one from being tried" {

@@ -161,6 +161,20 @@ test "a chosen rod that's too short is named as it's spelled on its own line" wi
   })
 }
 
+test "an arm that won't balance is told that its rod was chosen, if it was" with scenarios {
+  birds = "piece emu: 500 g, 20 mm\npiece wren: 1 g, 20 mm\nrod Stub: 100 mm, 2 g\n"
+  advice = "try a longer rod, closer weights or a higher max counterweight"
+  with_tool(() => {
+    expect run_command("", input: birds + "rod oak: 1000 mm, 30 g\narm top on stub: emu, wren")
+      == refusal(
+        1,
+        "found no way to balance arm `top` on rod `Stub`, which you chose for it: {advice}",
+      )
+    expect run_command("", input: birds + "arm top: emu, wren")
+      == refusal(1, "found no way to balance arm `top`: {advice}")
+  })
+}
+
 test "a refusal says that the longer rods went to other arms, whoever chose them" with scenarios {
   chosen_below = """
     piece wren: 17 g, 60 mm
