@@ -1,4 +1,6 @@
+import random
 import ./fitting { Shortage }
+import ./maker { Project }
 import ./mobile { Hanger }
 import ./plan as plan_file
 
@@ -258,4 +260,35 @@ test "a rod that might only just balance doesn't stop a longer one from being tr
     arm low on x: e, f, g, h
     """)
   expect top.rod.name == "long"
+}
+
+fn refusal_within(steps_left: Int, text: Str) -> Text? {
+  wanted = plan_file.read(text)
+  var shop = Workshop(wanted, Effort { steps_left })
+  _ = first_mobile(edit shop) catch reason { return reason.explain() }
+  none
+}
+
+test "every refusal names the rod that was chosen for its arm, and no other" {
+  set_time_limit(120s)
+  var seen = Map<(Text, Bool), Int>()
+  for seed in 0..1_000 {
+    var project = Project(seed, :real), rng = random.new(u64(seed + 1_000_000))
+    project.stock_up(7, :real, edit rng)  // With fewer, a search that gave up would start again.
+    project.choose_rods(edit rng)
+    for steps_left in [3_000, 100_000, 3_000_000] {
+      message = refusal_within(steps_left, project.untidy_plan_file(edit rng)) else continue
+      [lead, arm, ..] = message.split('`').list() else panic("a refusal names an arm")
+      if project.chosen_rods.get(arm) is some(rod) {
+        expect message.contains("rod `{rod}`, which you chose for it")
+      } else {
+        expect not message.contains("rod `") and not message.contains("chose")
+      }
+
+      seen.increment((lead, project.chosen_rods.has(arm)))
+    }
+  }
+
+  // Each of the three refusals came up, both with a chosen rod and without.
+  expect seen.size == 6 and seen.values().all(count => count > 10)
 }

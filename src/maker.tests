@@ -12,7 +12,7 @@ pub type Project {
   pieces: Map<Text, Wood> = Map(),
   rods: Map<Text, Wood> = Map(),
   pub readonly arms: Map<Text, List<Text>> = Map(),
-  chosen_rods: Map<Text, Text> = Map(),
+  pub readonly chosen_rods: Map<Text, Text> = Map(),
   margin: Int,
   spacing: Int,
   pub readonly clearance: Int,
