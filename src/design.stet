@@ -9,7 +9,7 @@ import ./refining
 import ./rules
 import ./workshop { Drilled, Workshop }
 
-pub type NoDesign = too_few_rods(arms: Int, rods: Int) | no_fit(NoFit) | gave_up(arm: Text)
+pub type NoDesign = too_few_rods(arms: Int, rods: Int) | no_fit(NoFit) | gave_up(GaveUp)
 
 pub fn NoDesign.explain(self) -> Text {
   match self {
@@ -18,8 +18,9 @@ pub fn NoDesign.explain(self) -> Text {
     :no_fit(NoFit { closest, tried_every_rod: true }) => explain_stuck(closest)
     :no_fit(NoFit { closest, tried_every_rod: false }) =>
       "{explain_stuck(closest)} (it would have taken too long to try every choice of rods)"
-    :gave_up(arm) => "gave up on arm `{arm}` after a long search: "
-      + "try a longer rod, fewer things on it, or weights with fewer decimals"
+    :gave_up(GaveUp { arm, chosen_rod }) =>
+      "gave up on arm `{arm}` after a long search{explain_choice(chosen_rod)}: "
+        + "try a longer rod, fewer things on it, or weights with fewer decimals"
   }
 }
 
@@ -27,9 +28,13 @@ fn explain_stuck(stuck: Stuck) -> Text {
   if stuck.spare_length() < 0 {
     "found no rod for arm `{stuck.arm}`: {explain_room(stuck)}, and {explain_rods(stuck)}"
   } else {
-    "found no way to balance arm `{stuck.arm}`: "
+    "found no way to balance arm `{stuck.arm}`{explain_choice(stuck.chosen_rod())}: "
       + "try a longer rod, closer weights or a higher max counterweight"
   }
+}
+
+fn explain_choice(chosen_rod: Text?) -> Text {
+  if chosen_rod is some(rod) { " on rod `{rod}`, which you chose for it" } else { "" }
 }
 
 // The search doesn't try every drilling of a lower arm, and another might take less room.
@@ -79,7 +84,7 @@ fn first_mobile(edit shop: Workshop) -> List<Drilled> {
   var done = fitting.fit(edit shop) catch e {
     refusal: NoDesign = match e {
       NoFit(no_fit) => :no_fit(no_fit)
-      GaveUp(gave_up) => :gave_up(gave_up.arm)
+      GaveUp(gave_up) => :gave_up(gave_up)
     }
 
     if refusal is :no_fit(NoFit { tried_every_rod: true, .. }) { fail refusal }

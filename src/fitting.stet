@@ -39,7 +39,7 @@ pub type Shortage =
 pub data NoFit { closest: Stuck, tried_every_rod: Bool }
 
 // The search got no further than this arm, and couldn't tell whether it can be made.
-pub data GaveUp { arm: Text }
+pub data GaveUp { arm: Text, chosen_rod: Text? }
 
 type Search {
   rods: List<Size>? = none,  // If these are given, just that many arms are fitted, on them.
@@ -66,13 +66,13 @@ pub fn fit(edit shop: Workshop) -> List<Drilled> {
   fits = search.run(edit shop) catch OutOfEffort {} {
     arm = search.done.size
     if search.closest is some((furthest, _)) and furthest >= arm {
-      search.refuse(has_effort_left: false)
+      search.refuse(shop.plan, has_effort_left: false)
     }
 
-    fail GaveUp { arm: shop.plan.arms[arm].name }
+    give_up(shop.plan, arm)
   }
 
-  if not fits { search.refuse(has_effort_left: true) }
+  if not fits { search.refuse(shop.plan, has_effort_left: true) }
   search.done
 }
 
@@ -102,10 +102,15 @@ fn Search.run(edit self, edit shop: Workshop) -> Bool {
   }
 }
 
-fn Search.refuse(self, has_effort_left: Bool) -> never {
+fn Search.refuse(self, plan: Plan, has_effort_left: Bool) -> never {
   (arm, closest) = @closest else panic("a search only turns back at an arm that's stuck")
-  if @unsettled.has(arm) { fail GaveUp { arm: closest.arm } }
+  if @unsettled.has(arm) { give_up(plan, arm) }
   fail NoFit { closest, tried_every_rod: has_effort_left and @unsettled.is_empty() }
+}
+
+fn give_up(plan: Plan, arm: Int) -> never {
+  planned = plan.arms[arm]
+  fail GaveUp { arm: planned.name, chosen_rod: planned.rod.map(rod => plan.rods[rod].name) }
 }
 
 // Drills the arms that remain. If it can't, it leaves `done` as it was.
@@ -184,3 +189,7 @@ fn shortage(plan: Plan, arm: Size, longest: Rod) -> Shortage {
 }
 
 pub fn Stuck.spare_length(self) -> Int { @longest_rod - @least_length }
+
+pub fn Stuck.chosen_rod(self) -> Text? {
+  if @shortage is :chosen(rod) { rod } else { none }
+}

@@ -11,7 +11,7 @@ fn fit_within(steps_left: Int, text: Str) {
 test "a search that runs out of effort names the arm that it was on" {
   text = "piece a: 9 g, 40 mm\npiece b: 7 g, 40 mm\nrod r: 300 mm, 5 g\narm top: a, b"
   fit_within(1_000_000, text)
-  expect fit_within(200, text) fails GaveUp { arm: "top" }
+  expect fit_within(200, text) fails GaveUp { arm: "top", chosen_rod: none }
 }
 
 test "a search that's stuck says whether it tried every rod" {
@@ -37,7 +37,7 @@ test "whatever was made on the way, the refusal names the arm that the search co
   for seed in 0..500 {
     lower = Project(seed, :real).plan_file()
     if not fits_within(200_000, lower) { continue }
-    expect fit_within(500_000, lower + rest) fails GaveUp { arm: "row" }
+    expect fit_within(500_000, lower + rest) fails GaveUp { arm: "row", chosen_rod: some("pole") }
     made += 1
   }
 
