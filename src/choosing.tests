@@ -1,3 +1,4 @@
+import random
 import ./effort { Effort }
 import ./maker { Project, counterweights_on }
 import ./plan as plan_file
@@ -42,6 +43,20 @@ test "a list only changes if it had too many counterweights, or a rod that was t
   }
 
   expect saved > 5 and shortened > 5
+}
+
+test "a plan with more than six rods is still compared, for as long as the effort lasts" {
+  var changed = 0
+  for seed in 0..100 {
+    var project = Project(seed, :toy), rng = random.new(u64(seed + 1_000_000))
+    project.stock_up(7, :toy, edit rng)
+    (before, after) = before_and_after(project) else continue
+    others = project.full_choices().filter_map(before_and_after)
+    expect others.all(lists => counterweights_on(lists.1) >= counterweights_on(after))
+    if after != before { changed += 1 }
+  }
+
+  expect changed > 0
 }
 
 test "a small plan that can be made is found again, wherever the first search's effort ran out" {

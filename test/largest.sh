@@ -31,6 +31,13 @@ expect_holes() {
   seq 100000 | awk '{ print "rod r" $1 ": " 101 + 2 * ($1 % 4000) " mm, " 1 + $1 % 900 ".01 g" }'
 } | expect_holes 3
 
+# The deepest mobile, with counterweights and far too many choices of rods to compare.
+{
+  fine_limits
+  printf 'piece a0: 1.01 g, 1 mm\nrod stub: 1 mm, 1 g\n'
+  seq 999 | awk '{ print "rod r" $1 ": " 9999 - $1 % 7 " mm, 100.01 g\narm a" $1 ": a" $1 - 1 }'
+} | expect_holes 1998
+
 # The heaviest and longest numbers don't overflow.
 expect_holes 3 <<PLAN
 max counterweight: 100000 g
