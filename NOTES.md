@@ -1,16 +1,12 @@
 # Notes
 
 ## Open questions
-- With `round strings to` and a `string` line, just rounding each length up can break rule 9: a piece
-  comes down, and the chosen string beside it doesn't. It can also pass the max drop when other
-  lengths on the marks wouldn't, against rule 11. Those rules win, and such a plan gets the highest
-  lengths on the marks, which may be longer or shorter than the rounded ones. Would you like those
-  for every plan? They never hang lower, but 137 mm could then become 130 mm.
-- If even those lengths pass the max drop, "the rounded reach" in the refusal is taken to be theirs,
-  so it's still the least max drop that would do. With a `string` line, that can be 260 mm where the
-  list with no max drop says 270 mm. Would you rather be told 270 mm?
-- A chosen string may hang clear only if some other string is off the marks. That plan is refused,
-  since rule 11 is taken to count rule 12 among "these rules". Would you rather have the odd length?
+- About one list in 30,000 keeps rules 14 and 15, yet has other holes than you'd get by choosing its
+  own rods with `on`. "If today's list keeps them, it stays" is taken to win over "mine should be one
+  of those". Would you rather always have the holes that `on` gives?
+- If a small plan's search runs out of work, each choice of rods is then tried by itself. Where none
+  works, the refusal keeps its words, so it may still say that it gave up, or that it would have taken
+  too long to try every choice. Would you like it to say that none works?
 
 ## Rules that must always hold
 1. Every rod balances exactly, counting its own weight and any counterweight on the list.
@@ -59,10 +55,11 @@ compared with those that I'd get by choosing every rod with `on`.
   goes on that string. It's the lightest multiple of 0.5 g that works, or failing that of 0.05 g, or
   of 0.005 g.
 - A rod that takes too long to work out is passed over, and never gets a counterweight on a guess.
-  That can happen with a dozen nearly equal pieces crowded on it, or with just four things that it
+  That can happen with eight nearly equal pieces and room to spare, or with just four things that it
   can barely balance. If no other rod will do, the search says that it gave up.
 - A refusal names the furthest arm that the search reached. Its lengths are those of the try in which
   that arm's rod fell least short. Any remark about not trying every choice of rods comes last.
+- A refusal that names an arm also names the rod that I chose for it, if I did.
 - Before any rounding, everything hangs as high as the rules allow. Nothing reaches below the max drop,
   rounded or not. The ceiling isn't a level, so the top arm's string may be shorter than the clearance.
 - Each length that I didn't choose is then rounded up to the step. Only if that brings two levels too

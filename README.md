@@ -48,7 +48,15 @@ A counterweight is a wrap of wire or a dab of putty, centered on its mark.
 It exits with 1 if it finds no way to make the mobile, and names the arm that's in trouble. It tries
 three ways of drilling each rod and stops after a fixed amount of work, so it can miss a mobile that
 only just fits. It passes over a rod that's too hard to work out, and if no other will do, it says
-that it gave up. It exits with 2 for a mistake in the plan, and with 3 if the output was lost.
+that it gave up. If you chose the named arm's rod, the refusal says so.
+
+- A looser limit may still bring a refusal. A smaller end margin might let a lower rod balance exactly
+  in a way that takes more room, and a counterweight is never added just to save room.
+- A large mobile may be missed, though choosing some of its rods with `on` would get a list.
+- It may give up on eight nearly equal birds on one rod, even with room to spare.
+
+It exits with 2 for a mistake in the plan, and with 3 if the output was lost. Only one mistake is
+reported. A line that can't be read is reported before an unknown name, even an earlier one.
 
 If an arm's rod is too short, the refusal gives a length, and then says why it had no longer rod:
 
@@ -59,6 +67,23 @@ If an arm's rod is too short, the refusal gives a length, and then says why it h
 | ``rod `stub`, which you chose for it, is 100 mm`` | Only that rod was tried. Take out `on stub` to let it try the others. |
 | `the longest rod left for it is 150 mm; the longer rods went to other arms` | You have longer rods, but you or the search had given each of them to another arm. |
 | `the longest rod left for it is 150 mm` | Your plan has no longer rod. |
+
+## Which rods it picks
+
+It keeps any rod that you chose. For the rest, it compares its list with those that you'd get by
+choosing every rod with `on`, so that:
+
+- No other choice of your rods gets a list with fewer counterweights. It will take a much longer rod
+  to save one.
+- No arm could take a shorter leftover rod, with the others keeping theirs, and get a list with no more
+  counterweights.
+
+That holds for plans of up to four arms and six rods, unless a rod is too hard to work out. It usually
+takes a moment, but can take ten seconds or more if the pieces weigh kilograms, to two decimals.
+
+Other plans stop comparing after a fixed amount of work, and get the best list found so far. The limit
+is 250 million steps to save counterweights, and as many again to shorten rods, which is about a second
+in all. A small plan that meets a hard rod partway through has up to 800 million after that rod.
 
 ## Strings
 
@@ -176,5 +201,6 @@ twice is only tested, as is putting each length on its own row of the list.
 - The `STRINGS` section's rows and total, the words of its refusals, and that strings change nothing
   else on the list. The tests compare hundreds of random plans with a slow model, with a step and
   without.
-- Choosing the shortest rods, swapping rods to save a counterweight, and spreading the holes. These
-  only have examples, and the swapping misses some savings (see REVIEWS.md).
+- The two rules for picking rods. The tests compare hundreds of random lists with those that other
+  choices of rods get.
+- Spreading the holes, which only has examples.
