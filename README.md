@@ -83,7 +83,7 @@ takes a moment, but can take ten seconds or more if the pieces weigh kilograms, 
 
 Other plans stop comparing after a fixed amount of work, and get the best list found so far. The limit
 is 250 million steps to save counterweights, and as many again to shorten rods, which is about a second
-in all. A small plan that meets a hard rod partway through has up to 800 million after that rod.
+in all. A small plan that meets a hard rod partway through stops within 1.1 billion steps after it.
 
 ## Strings
 
