@@ -53,7 +53,11 @@ that it gave up. If you chose the named arm's rod, the refusal says so.
 - A looser limit may still bring a refusal. A smaller end margin might let a lower rod balance exactly
   in a way that takes more room, and a counterweight is never added just to save room.
 - A large mobile may be missed, though choosing some of its rods with `on` would get a list.
-- It may give up on eight nearly equal birds on one rod, even with room to spare.
+- It may give up on eight nearly equal birds on one rod, even with room to spare, or on just four
+  things that a rod can barely balance.
+- If a small plan's search runs out of work, each choice of rods is then tried by itself. If that
+  finds nothing, the refusal keeps its words, so it may still say that it gave up, or that it would
+  have taken too long to try every choice.
 
 It exits with 2 for a mistake in the plan, and with 3 if the output was lost. Only one mistake is
 reported. A line that can't be read is reported before an unknown name, even an earlier one.
