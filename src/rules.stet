@@ -194,13 +194,14 @@ pub proof fn every_arm_hangs_level(top: Arm, limits: Limits) {
   }
 }
 
-// The rule can be broken: a rod that was fine without a counterweight may never have one.
+// The rule against needless counterweights isn't an empty one. It rejects any counterweight that's
+// added to a rod that was fine without it.
 pub proof fn a_sound_rod_needs_no_counterweight(arm: Arm, extra: Counterweight, limits: Limits) {
   require are_kept(:arm(arm), limits), arm.counterweight is none
   claim not has_no_needless_counterweight(:arm(Arm { ..arm, counterweight: extra }), limits)
 }
 
-// The harm that rule 4 guards against: a carving that the plan hangs is left on the bench.
+// Following the plan rules out this harm: a carving that the plan hangs is left on the bench.
 pub proof fn no_piece_is_left_out(top: Arm, plan: Plan, position: Size, piece: Piece) {
   require is_as_planned(top, plan)
   require position < plan.arms.size, plan.arms[position].parts.has(:piece(piece))

@@ -144,9 +144,9 @@ pub spec fn named(name: Str, things: [Thing]) -> Int {
   things.find_where(thing => thing.name == name) else things.size
 }
 
-// The harm that rule 9 guards against: with the strings tied at these lengths, a low rod swings
-// into a higher piece's tail, or any other two things on different levels have wood at the same
-// height.
+// Keeping the levels clear rules out this harm: with the strings tied at these lengths, a low rod
+// swings into a higher piece's tail, or any other two things on different levels have wood at the
+// same height.
 pub proof fn levels_never_meet(
   things: [Thing],
   depths: [Int],

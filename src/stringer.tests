@@ -139,7 +139,7 @@ fn Stringer.reach(self, depths: Map<Text, Int>) -> Int {
   @heights.map((name, height) => depths[name] + height).max() else panic("a mobile has a piece")
 }
 
-// The depths if the ticket is followed to the letter, with each unchosen length rounded up.
+// The depths if each unchosen length is just rounded up, whether or not that's safe.
 fn Stringer.rounded_depths(self) -> Map<Text, Int> {
   unrounded = @depths(@chosen, step: 1) else panic("these strings should have been refused")
   var depths: Map<Text, Int> = Map.of_pairs([(ceiling, 0)])
