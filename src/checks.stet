@@ -1,8 +1,9 @@
 // Tests a finished mobile against the rules. These checks share no arithmetic with the search that
 // proposes the holes, so a slip there can't get past them.
-import ./mobile { Arm, Hanger, Limits, Part }
+import ./mobile { Arm, Hanger, Part }
 import ./plan { Plan, PlannedPart }
 import ./rules
+import ./settings { Limits }
 
 // Whether this is the mobile that the maker asked for, on the maker's own rods.
 pub fn follows_plan(top: Arm, plan: Plan) -> Bool {

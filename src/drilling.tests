@@ -1,5 +1,6 @@
-import ./mobile { Counterweight, Limits }
+import ./mobile { Counterweight }
 import ./row { Load }
+import ./settings { Limits }
 import ./small_rods { Scales, small_rod }
 
 // Drills a rod for pieces that are 40 mm wide. The weights are in milligrams.

@@ -1,7 +1,8 @@
 // Reads the lines of a plan file, each by itself. A line has the form `KIND NAME: VALUE, VALUE`.
 import unicode
 import ./measures { Length, grams, max_milligrams, max_millimeters }
-import ./mobile { Limits, Piece, Rod, StringSettings }
+import ./mobile { Piece, Rod }
+import ./settings { Limits, StringSettings }
 
 // `line` is none for a mistake in the plan as a whole.
 pub data Mistake { line: Int?, message: Text }

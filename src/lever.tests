@@ -1,6 +1,6 @@
 import ./effort { OutOfEffort }
-import ./mobile { Limits }
 import ./row { Load }
+import ./settings { Limits }
 import ./small_rods { Scales, small_rod }
 
 test "a drilling is found whenever trying them all finds one" {

@@ -1,5 +1,5 @@
 // A finished mobile, with every hole marked. A mark is a distance from its rod's left end.
-import ./measures { Length, Milligrams, Millimeters, Weight }
+import ./measures { Length, Millimeters, Weight }
 import ./rules
 
 // A piece's width is that of the circle that it sweeps as it turns on its string. Its height runs
@@ -8,22 +8,6 @@ pub data Piece { name: Text, weight: Weight, width: Length, height: Length? = no
 
 // A rod's weight is spread evenly along it.
 pub data Rod { name: Text, weight: Weight, length: Length }
-
-// What the maker allows.
-pub data Limits {
-  end_margin: Millimeters = 10,
-  hole_spacing: Length = 10,
-  clearance: Length = 10,
-  max_counterweight: Milligrams = 5_000,
-}
-
-// How the maker ties strings. The allowance is for each of a string's two knots.
-pub data StringSettings {
-  shortest: Length = 30,
-  knot_allowance: Millimeters = 40,
-  max_drop: Length? = none,
-  step: Length = 1,  // The lengths that are worked out are multiples of this.
-}
 
 pub data Counterweight { mark: Millimeters, weight: Weight }
 

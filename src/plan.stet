@@ -1,6 +1,7 @@
 // What the maker asks for: what hangs from what, and the rods to make it from.
 import ./entries { ArmEntry, ChosenString, Entries, Located, Mistake, name_key }
-import ./mobile { Limits, Piece, Rod, StringSettings }
+import ./mobile { Piece, Rod }
+import ./settings { Limits, StringSettings }
 
 // The search and the checks recurse once for each part, so this keeps them inside the stack.
 const max_parts = 1_000

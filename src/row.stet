@@ -1,5 +1,5 @@
 // The things that hang from one rod, and how far apart their holes have to be.
-import ./mobile { Limits }
+import ./settings { Limits }
 
 // All that a rod needs to know about something that hangs from it. `sweeps` has the width of the
 // circle that it sweeps on each level, from its own downward.

@@ -1,6 +1,7 @@
 // What it means for a mobile to be right. Nothing here runs: the checks are proved against it.
-import ./mobile { Arm, Counterweight, Hanger, Limits, Part, Piece }
+import ./mobile { Arm, Counterweight, Hanger, Part, Piece }
 import ./plan { Plan, PlannedPart }
+import ./settings { Limits }
 
 // The mobile is the plan's top arm, no arm is left out, and no arm or rod appears twice.
 pub spec fn is_as_planned(top: Arm, plan: Plan) -> Bool {

@@ -1,9 +1,10 @@
 // Writes the drilling list that the maker takes to the bench.
 import unicode
 import ./measures { grams, in_thousands }
-import ./mobile { Arm, Limits, Part }
+import ./mobile { Arm, Part }
 import ./plan { Plan }
 import ./rules
+import ./settings { Limits }
 import ./strings { Hanging, Lengths }
 
 // An arm and where it hangs. The top arm is on level 0.

@@ -1,8 +1,9 @@
 // Rods that are small enough to try every drilling on, and a plain model that does so. The model is
 // written from the spec, and calls none of the program's code.
 import random
-import ./mobile { Limits, Rod }
+import ./mobile { Rod }
 import ./row { Load }
+import ./settings { Limits }
 
 pub data SmallRod { rod: Rod, loads: List<Load>, limits: Limits }
 

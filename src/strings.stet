@@ -5,8 +5,8 @@ part proofs/strings
 import ./entries { ChosenString }
 import ./levels { Thing, position_of }
 import ./measures { Length }
-import ./mobile { StringSettings }
 import ./plan { Plan, PlannedStrings }
+import ./settings { StringSettings }
 import ./string_rules {
   are_highest, are_kept, can_be_kept, is_first_to_clash, is_no_lower, is_whole_steps,
   levels_are_clear, named, stays_within, support_depth, tied_length,

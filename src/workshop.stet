@@ -4,10 +4,11 @@ part proofs/workshop
 import ./drilling { Style }
 import ./effort { Effort, OutOfEffort }
 import ./lever { Drilling, has_exact, is_exact }
-import ./mobile { Arm, Hanger, Limits, Part, Rod }
+import ./mobile { Arm, Hanger, Part, Rod }
 import ./plan { Plan }
 import ./row { Load, Row, have_room, is_far_enough }
 import ./rules { has_no_needless_counterweight }
+import ./settings { Limits }
 
 // One of the plan's arms on one of its rods. `load` is what it amounts to for the rod above, and
 // `job` is what it was drilled for.
