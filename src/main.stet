@@ -72,7 +72,7 @@ fn print(text: [u8]) -> u8 {
   0
 }
 
-fn main() -> u8 {
+pub fn main() -> u8 {
   options = cli.read<Options>("mobile") catch e { return cli.report(e) }
   if options.example { return print(example_plan) }
 

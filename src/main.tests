@@ -1,6 +1,7 @@
 // These tests run the real main on a simulated machine.
 import random
 import server/scenarios { CommandResult, run_command, start_command }
+import ./cases/command { heading, refusal, with_tool }
 import ./drilling { Style }
 import ./effort { Effort }
 import ./maker { Kind, Project, counterweights_on }
@@ -21,23 +22,13 @@ const two_arms = """
 
   """
 
-fn with_tool(scene: fn()) {
+fn with_plan_file(scene: fn()) {
   scenarios.run(main, autostart: false, files: [("plan.txt", two_arms)], scene)
-}
-
-fn refusal(exit_code: u8, message: Str) -> CommandResult {
-  CommandResult { exit_code, stderr: "mobile: {message}\n" }
 }
 
 // The marks and the sums here were worked out by hand.
 test "a plan in a file or on standard input gets its drilling list" with scenarios {
-  stdout = """
-    DRILLING LIST
-    The mobile weighs 110 g, and turns in a circle 570 mm across.
-    Holes are at least 10 mm from an end, and 10 mm from each other.
-    Things on the same level pass at least 10 mm apart.
-    Mark one end of each rod, and measure from it to the center of each hole.
-
+  stdout = heading("110 g", "570 mm") + """
     1. Arm lower, on level 1: use rod pine (200 mm, 10 g)
        10 mm  drill  for wren (25 g)
        70 mm  drill  BALANCE POINT, hangs from arm top
@@ -55,7 +46,7 @@ test "a plan in a file or on standard input gets its drilling list" with scenari
     Pieces that aren't in the plan: emu
 
     """
-  with_tool(() => {
+  with_plan_file(() => {
     expect run_command("plan.txt") == CommandResult { stdout }
     expect run_command("", input: two_arms) == CommandResult { stdout }
   })
@@ -113,13 +104,7 @@ test "an arm of pieces is told the least length, and a rod of that length will d
       "found no rod for arm `top`: its parts need at least 130 mm to turn, "
         + "and the longest rod left for it is 129 mm",
     )
-    stdout = """
-      DRILLING LIST
-      The mobile weighs 26 g, and turns in a circle 210 mm across.
-      Holes are at least 10 mm from an end, and 10 mm from each other.
-      Things on the same level pass at least 10 mm apart.
-      Mark one end of each rod, and measure from it to the center of each hole.
-
+    stdout = heading("26 g", "210 mm") + """
       1. Arm top, on level 0: use rod oak (130 mm, 6 g)
          10 mm  drill  for wren (10 g)
          65 mm  drill  BALANCE POINT, hangs from the ceiling
@@ -228,13 +213,7 @@ const oak_or_gum = """
   """
 
 test "an arm isn't put on a long rod when a shorter one balances exactly too" with scenarios {
-  stdout = """
-    DRILLING LIST
-    The mobile weighs 146 g, and turns in a circle 308 mm across.
-    Holes are at least 10 mm from an end, and 10 mm from each other.
-    Things on the same level pass at least 10 mm apart.
-    Mark one end of each rod, and measure from it to the center of each hole.
-
+  stdout = heading("146 g", "308 mm") + """
     1. Arm low, on level 1: use rod pine (130 mm, 5 g)
        10 mm  drill  for wren (47 g)
        65 mm  drill  BALANCE POINT, hangs from arm top
@@ -258,13 +237,7 @@ test "an arm isn't put on a long rod when a shorter one balances exactly too" wi
 
 test "a long rod that was chosen is kept, though a shorter one would do" with scenarios {
   input = oak_or_gum.replace("arm top", "arm top on gum")
-  stdout = """
-    DRILLING LIST
-    The mobile weighs 151 g, and turns in a circle 688 mm across.
-    Holes are at least 10 mm from an end, and 10 mm from each other.
-    Things on the same level pass at least 10 mm apart.
-    Mark one end of each rod, and measure from it to the center of each hole.
-
+  stdout = heading("151 g", "688 mm") + """
     1. Arm low, on level 1: use rod pine (130 mm, 5 g)
        10 mm  drill  for wren (47 g)
        65 mm  drill  BALANCE POINT, hangs from arm top
@@ -297,13 +270,7 @@ test "two arms both take other rods if that saves a counterweight" with scenario
     arm low: wren, robin
     arm top: galah, low
     """
-  stdout = """
-    DRILLING LIST
-    The mobile weighs 92 g, and turns in a circle 582 mm across.
-    Holes are at least 10 mm from an end, and 10 mm from each other.
-    Things on the same level pass at least 10 mm apart.
-    Mark one end of each rod, and measure from it to the center of each hole.
-
+  stdout = heading("92 g", "582 mm") + """
     1. Arm low, on level 1: use rod oak (160 mm, 7 g)
        28 mm  drill  for wren (25 g)
        93 mm  drill  BALANCE POINT, hangs from arm top
@@ -336,13 +303,7 @@ test "a leftover rod is used if that saves a counterweight below a chosen one" w
     arm low: wren, robin
     arm top on oak: galah, low
     """
-  stdout = """
-    DRILLING LIST
-    The mobile weighs 112 g, and turns in a circle 406 mm across.
-    Holes are at least 10 mm from an end, and 10 mm from each other.
-    Things on the same level pass at least 10 mm apart.
-    Mark one end of each rod, and measure from it to the center of each hole.
-
+  stdout = heading("112 g", "406 mm") + """
     1. Arm low, on level 1: use rod ash (200 mm, 8 g)
        10 mm  drill  for wren (22 g)
       101 mm  drill  BALANCE POINT, hangs from arm top
@@ -372,13 +333,7 @@ const tall_pair = """
 
   """
 
-const tall_pair_drilling = """
-  DRILLING LIST
-  The mobile weighs 26 g, and turns in a circle 210 mm across.
-  Holes are at least 10 mm from an end, and 10 mm from each other.
-  Things on the same level pass at least 10 mm apart.
-  Mark one end of each rod, and measure from it to the center of each hole.
-
+const tall_pair_drilling = heading("26 g", "210 mm") + """
   1. Arm top, on level 0: use rod oak (130 mm, 6 g)
      10 mm  drill  for wren (10 g)
      65 mm  drill  BALANCE POINT, hangs from the ceiling
@@ -413,13 +368,7 @@ const tall_emu = """
 
   """
 
-const tall_emu_drilling = """
-  DRILLING LIST
-  The mobile weighs 50 g, and turns in a circle 280 mm across.
-  Holes are at least 10 mm from an end, and 10 mm from each other.
-  Things on the same level pass at least 10 mm apart.
-  Mark one end of each rod, and measure from it to the center of each hole.
-
+const tall_emu_drilling = heading("50 g", "280 mm") + """
   1. Arm low, on level 1: use rod pine (70 mm, 2 g)
     10 mm  drill  for wren (10 g)
     35 mm  drill  BALANCE POINT, hangs from arm top
@@ -518,13 +467,7 @@ test "two chosen strings in a row let down the arm above both, to clear another 
     string wren: 30 mm
     string low: 100 mm
     """
-  stdout = """
-    DRILLING LIST
-    The mobile weighs 160 g, and turns in a circle 854 mm across.
-    Holes are at least 10 mm from an end, and 10 mm from each other.
-    Things on the same level pass at least 10 mm apart.
-    Mark one end of each rod, and measure from it to the center of each hole.
-
+  stdout = heading("160 g", "854 mm") + """
     1. Arm left, on level 1: use rod ash (160 mm, 6 g)
        10 mm  drill  for magpie (22 g)
        80 mm  drill  BALANCE POINT, hangs from arm top
@@ -770,7 +713,7 @@ test "a plan that can't be read exits with 2, and says why" with scenarios {
 }
 
 test "the example plan can be made" with scenarios {
-  with_tool(() => {
+  with_plan_file(() => {
     made = run_command("", input: run_command("--example").stdout)
     expect made.exit_code == 0 and made.stdout.contains("3. Arm top, on level 0: use rod jarrah")
     expect run_command("--example plan.txt").exit_code == 2
@@ -778,7 +721,7 @@ test "the example plan can be made" with scenarios {
 }
 
 test "a reader that goes away ends the tool with 141" with scenarios {
-  with_tool(() => {
+  with_plan_file(() => {
     process = start_command("plan.txt")
     process.close_output()
     expect process.wait_for_exit(1m) == 141
