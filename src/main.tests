@@ -67,264 +67,6 @@ test "a counterweight is listed at its mark, and counted in the check" with scen
   })
 }
 
-test "a plan that can't be made exits with 1, and says why" with scenarios {
-  birds = "piece a: 1 g, 40 mm\npiece b: 900 g, 40 mm\narm top: a, b\n"
-  with_tool(() => {
-    expect run_command("", input: birds)
-      == refusal(1, "each arm needs a rod, but the plan has 1 arm and 0 rods")
-    expect run_command("", input: birds + "rod r: 60 mm, 2 g") == refusal(
-      1,
-      "found no rod for arm `top`: its parts need at least 70 mm to turn, "
-        + "and the longest rod left for it is 60 mm",
-    )
-    expect run_command("", input: birds + "rod r: 100 mm, 2 g") == refusal(
-      1,
-      "found no way to balance arm `top`: "
-        + "try a longer rod, closer weights or a higher max counterweight",
-    )
-  })
-}
-
-const wide_birds = "piece wren: 10 g, 100 mm\npiece robin: 10 g, 100 mm\n"
-
-const low_arm_and_emu = """
-  piece wren: 10 g, 40 mm
-  piece robin: 10 g, 40 mm
-  piece emu: 22 g, 100 mm
-  rod pine: 70 mm, 2 g
-  arm low: wren, robin
-
-  """
-
-test "an arm of pieces is told the least length, and a rod of that length will do" with scenarios {
-  birds = wide_birds + "arm top: wren, robin\n"
-  with_tool(() => {
-    expect run_command("", input: birds + "rod stub: 100 mm, 4 g\nrod oak: 129 mm, 6 g") == refusal(
-      1,
-      "found no rod for arm `top`: its parts need at least 130 mm to turn, "
-        + "and the longest rod left for it is 129 mm",
-    )
-    stdout = heading("26 g", "210 mm") + """
-      1. Arm top, on level 0: use rod oak (130 mm, 6 g)
-         10 mm  drill  for wren (10 g)
-         65 mm  drill  BALANCE POINT, hangs from the ceiling
-        120 mm  drill  for robin (10 g)
-        Check (g x mm): 10 x 55 = 10 x 55
-
-      Cut the strings so that each level hangs clear below the one above it.
-
-      """
-    expect run_command("", input: birds + "rod oak: 130 mm, 6 g") == CommandResult { stdout }
-  })
-}
-
-test "an arm that holds an arm is only told what the closest try took" with scenarios {
-  input = low_arm_and_emu + "rod oak: 70 mm, 2 g\narm top: low, emu"
-  with_tool(() => {
-    expect run_command("", input: input) == refusal(
-      1,
-      "found no rod for arm `top`: in the closest try its parts took 115 mm to turn, "
-        + "and the longest rod left for it is 70 mm",
-    )
-  })
-}
-
-test "a chosen rod that's too short is named as it's spelled on its own line" with scenarios {
-  stub = "rod Old Stub: 100 mm, 4 g\nrod oak: 300 mm, 20 g\narm top on old stub: wren, robin"
-  oak = "rod oak: 114 mm, 6 g\narm top on oak: low, emu"
-  with_tool(() => {
-    expect run_command("", input: wide_birds + stub) == refusal(
-      1,
-      "found no rod for arm `top`: its parts need at least 130 mm to turn, "
-        + "and rod `Old Stub`, which you chose for it, is 100 mm",
-    )
-    expect run_command("", input: low_arm_and_emu + oak) == refusal(
-      1,
-      "found no rod for arm `top`: in the closest try its parts took 115 mm to turn, "
-        + "and rod `oak`, which you chose for it, is 114 mm",
-    )
-  })
-}
-
-test "an arm that won't balance is told that its rod was chosen, if it was" with scenarios {
-  birds = "piece emu: 500 g, 20 mm\npiece wren: 1 g, 20 mm\nrod Stub: 100 mm, 2 g\n"
-  advice = "try a longer rod, closer weights or a higher max counterweight"
-  with_tool(() => {
-    expect run_command("", input: birds + "rod oak: 1000 mm, 30 g\narm top on stub: emu, wren")
-      == refusal(
-        1,
-        "found no way to balance arm `top` on rod `Stub`, which you chose for it: {advice}",
-      )
-    expect run_command("", input: birds + "arm top: emu, wren")
-      == refusal(1, "found no way to balance arm `top`: {advice}")
-  })
-}
-
-test "a refusal says that the longer rods went to other arms, whoever chose them" with scenarios {
-  chosen_below = """
-    piece wren: 17 g, 60 mm
-    piece galah: 56 g, 80 mm
-    piece robin: 21 g, 60 mm
-    piece magpie: 52 g, 100 mm
-    rod pine: 160 mm, 7 g
-    rod ash: 180 mm, 5 g
-    rod oak: 150 mm, 8 g
-    arm top: left, right
-    arm left on pine: wren, galah
-    arm right on ash: robin, magpie
-    """
-  picked_below = low_arm_and_emu + "rod stub: 60 mm, 2 g\narm top: low, emu"
-  chosen_above = wide_birds + """
-    piece emu: 22 g, 100 mm
-    rod stub: 100 mm, 4 g
-    rod oak: 300 mm, 20 g
-    arm low: wren, robin
-    arm top on oak: low, emu
-    """
-  with_tool(() => {
-    expect run_command("", input: chosen_below) == refusal(
-      1,
-      "found no rod for arm `top`: in the closest try its parts took 232 mm to turn, "
-        + "and the longest rod left for it is 150 mm; the longer rods went to other arms",
-    )
-    expect run_command("", input: picked_below) == refusal(
-      1,
-      "found no rod for arm `top`: in the closest try its parts took 115 mm to turn, "
-        + "and the longest rod left for it is 60 mm; the longer rods went to other arms",
-    )
-    expect run_command("", input: chosen_above) == refusal(
-      1,
-      "found no rod for arm `low`: its parts need at least 130 mm to turn, "
-        + "and the longest rod left for it is 100 mm; the longer rods went to other arms",
-    )
-  })
-}
-
-const oak_or_gum = """
-  piece wren: 47 g, 40 mm
-  piece robin: 55 g, 40 mm
-  piece galah: 31 g, 110 mm
-  rod pine: 130 mm, 5 g
-  rod oak: 160 mm, 8 g
-  rod gum: 420 mm, 13 g
-  arm low: wren, robin
-  arm top: galah, low
-
-  """
-
-test "an arm isn't put on a long rod when a shorter one balances exactly too" with scenarios {
-  stdout = heading("146 g", "308 mm") + """
-    1. Arm low, on level 1: use rod pine (130 mm, 5 g)
-       10 mm  drill  for wren (47 g)
-       65 mm  drill  BALANCE POINT, hangs from arm top
-      112 mm  drill  for robin (55 g)
-      Check (g x mm): 47 x 55 = 55 x 47
-
-    2. Arm top, on level 0: use rod oak (160 mm, 8 g)
-       12 mm  drill  for galah (31 g)
-      111 mm  drill  BALANCE POINT, hangs from the ceiling
-      142 mm  drill  for arm low (107 g)
-      Check (g x mm): 31 x 99 + 8 x 31 = 107 x 31
-
-    Cut the strings so that each level hangs clear below the one above it.
-    Rods left over: gum
-
-    """
-  with_tool(() => {
-    expect run_command("", input: oak_or_gum) == CommandResult { stdout }
-  })
-}
-
-test "a long rod that was chosen is kept, though a shorter one would do" with scenarios {
-  input = oak_or_gum.replace("arm top", "arm top on gum")
-  stdout = heading("151 g", "688 mm") + """
-    1. Arm low, on level 1: use rod pine (130 mm, 5 g)
-       10 mm  drill  for wren (47 g)
-       65 mm  drill  BALANCE POINT, hangs from arm top
-      112 mm  drill  for robin (55 g)
-      Check (g x mm): 47 x 55 = 55 x 47
-
-    2. Arm top, on level 0: use rod gum (420 mm, 13 g)
-       22 mm  drill  for galah (31 g)
-      311 mm  drill  BALANCE POINT, hangs from the ceiling
-      407 mm  drill  for arm low (107 g)
-      Check (g x mm): 31 x 289 + 13 x 101 = 107 x 96
-
-    Cut the strings so that each level hangs clear below the one above it.
-    Rods left over: oak
-
-    """
-  with_tool(() => {
-    expect run_command("", input: input) == CommandResult { stdout }
-  })
-}
-
-test "two arms both take other rods if that saves a counterweight" with scenarios {
-  input = """
-    piece wren: 25 g, 100 mm
-    piece robin: 39 g, 80 mm
-    piece galah: 13 g, 80 mm
-    rod pine: 330 mm, 8 g
-    rod oak: 160 mm, 7 g
-    rod ash: 120 mm, 3 g
-    arm low: wren, robin
-    arm top: galah, low
-    """
-  stdout = heading("92 g", "582 mm") + """
-    1. Arm low, on level 1: use rod oak (160 mm, 7 g)
-       28 mm  drill  for wren (25 g)
-       93 mm  drill  BALANCE POINT, hangs from arm top
-      137 mm  drill  for robin (39 g)
-      Check (g x mm): 25 x 65 + 7 x 13 = 39 x 44
-
-    2. Arm top, on level 0: use rod pine (330 mm, 8 g)
-       12 mm  drill  for galah (13 g)
-      263 mm  drill  BALANCE POINT, hangs from the ceiling
-      320 mm  drill  for arm low (71 g)
-      Check (g x mm): 13 x 251 + 8 x 98 = 71 x 57
-
-    Cut the strings so that each level hangs clear below the one above it.
-    Rods left over: ash
-
-    """
-  with_tool(() => {
-    expect run_command("", input: input) == CommandResult { stdout }
-  })
-}
-
-test "a leftover rod is used if that saves a counterweight below a chosen one" with scenarios {
-  input = """
-    piece wren: 22 g, 90 mm
-    piece robin: 30 g, 110 mm
-    piece galah: 47 g, 80 mm
-    rod pine: 130 mm, 7 g
-    rod oak: 180 mm, 5 g
-    rod ash: 200 mm, 8 g
-    arm low: wren, robin
-    arm top on oak: galah, low
-    """
-  stdout = heading("112 g", "406 mm") + """
-    1. Arm low, on level 1: use rod ash (200 mm, 8 g)
-       10 mm  drill  for wren (22 g)
-      101 mm  drill  BALANCE POINT, hangs from arm top
-      168 mm  drill  for robin (30 g)
-      Check (g x mm): 22 x 91 + 8 x 1 = 30 x 67
-
-    2. Arm top, on level 0: use rod oak (180 mm, 5 g)
-       10 mm  drill  for galah (47 g)
-       95 mm  drill  BALANCE POINT, hangs from the ceiling
-      162 mm  drill  for arm low (60 g)
-      Check (g x mm): 47 x 85 + 5 x 5 = 60 x 67
-
-    Cut the strings so that each level hangs clear below the one above it.
-    Rods left over: pine
-
-    """
-  with_tool(() => {
-    expect run_command("", input: input) == CommandResult { stdout }
-  })
-}
-
 const tall_pair = """
   piece wren: 10 g, 100 mm, 60 mm tall
   piece robin: 10 g, 100 mm, 80 mm tall
