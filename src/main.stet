@@ -51,7 +51,8 @@ const cannot_be_made: u8 = 1
 const bad_input: u8 = 2
 const output_lost: u8 = 3
 
-fn drilling_list(input: [u8]) -> Text {
+// The whole job, but for reading and printing. The tests of random plans call this directly.
+pub fn drilling_list(input: [u8]) -> Text {
   text = input.utf8()
     else fail Mistake { line: none, message: "the plan has to be saved as plain text, in UTF-8" }
 

@@ -1,0 +1,10 @@
+// Asks the program about a random plan. This leaves out the simulated machine, which is too slow
+// for thousands of plans.
+import ../design { NoDesign }
+import ../main { drilling_list }
+import ../maker { Project }
+
+// Returns none if the plan is refused because nothing fits. Any other refusal fails the test.
+pub fn list_for(project: Project) -> Text? {
+  drilling_list(project.plan_file()) catch NoDesign.no_fit(_) { return none }
+}

@@ -1,0 +1,35 @@
+// Compares each list's strings with those of the slow model.
+import random
+import ../design { NoDesign }
+import ../main { drilling_list }
+import ../maker { Project }
+import ../stringer { Stringer }
+import ../strings { NoStrings }
+
+test "the strings are listed or refused as the model says, and change nothing else" {
+  set_time_limit(120s)
+  has_step = each(false, true)
+  var listed = 0, refused = 0
+  for seed in 0..600 {
+    project = Project(seed, :real)
+    var rng = random.new(u64(seed + 1_000_000))
+    var model = Stringer(project.arms, project.clearance, edit rng)
+    if has_step { model.choose_step(edit rng) }
+    strung = model.add_to(project.plan_file())
+    plain = drilling_list(project.plan_file()) catch NoDesign(reason) {
+      expect drilling_list(strung) fails NoDesign(same) and same == reason
+      continue
+    }
+
+    if model.refusal() is some(message) {
+      expect drilling_list(strung) fails NoStrings(reason) and reason.explain() == message
+      refused += 1
+    } else {
+      advice = "Cut the strings so that each level hangs clear below the one above it.\n"
+      expect drilling_list(strung) == plain.replace(advice, model.section())
+      listed += 1
+    }
+  }
+
+  expect listed > 100 and refused > 100
+}

@@ -1,0 +1,67 @@
+// Checks that what a refusal says is true of the plan.
+import random
+import ../design { NoDesign }
+import ../entries { Mistake }
+import ../main { drilling_list }
+import ../maker { Project }
+
+// A refusal for want of length: "found no rod for arm `ARM`: LEAD LENGTH mm to turn, and RODS".
+data Shortfall { arm: Text, lead: Text, length: Int, rods: Text }
+
+fn shortfall(plan_file: Str) -> Shortfall? {
+  _ = drilling_list(plan_file) catch NoDesign(reason) { return read_shortfall(reason.explain()) }
+  none
+}
+
+fn read_shortfall(message: Str) -> Shortfall? {
+  rest = try message.strip_prefix("found no rod for arm `")
+  (arm, some(why)) = rest.cut_text("`: ") else panic("a refusal names an arm")
+  (room, some(rods)) = why.cut_text(" mm to turn, and ") else panic("it goes on to the rods")
+  (lead, some(length)) = room.cut_last(' ') else panic("it gives a length")
+  Shortfall { arm, lead, length: length.to_int() else panic("a length is a whole number"), rods }
+}
+
+test "no rod that's shorter than a toy's arm is said to need has room for its parts" {
+  var just_enough = 0, tries = 0
+  for seed in 0..2_000 {
+    var project = Project(seed, :toy), rng = random.new(u64(seed + 1_000_000))
+    project.shorten_rods(edit rng)
+    told = shortfall(project.plan_file()) else continue
+    if told.lead == "its parts need at least" {
+      expect not project.has_room_on(told.arm, told.length - 1)
+      if project.has_room_on(told.arm, told.length) { just_enough += 1 }
+    } else {
+      expect told.lead == "in the closest try its parts took" and project.holds_an_arm(told.arm)
+      tries += 1
+    }
+  }
+
+  expect just_enough > 100 and tries > 100
+}
+
+test "what a refusal says about the rods is true of the plan, however that was typed" {
+  var said = List<Text>()
+  for seed in 0..2_000 {
+    var project = Project(seed, :real), rng = random.new(u64(seed + 1_000_000))
+    project.shorten_rods(edit rng)
+    if rng.below(2) == 0 { project.choose_rods(edit rng) }
+    told = shortfall(project.untidy_plan_file(edit rng)) else continue
+    expect project.truths_about_rods(told.arm).has(told.rods)
+    said.push(told.rods)
+  }
+
+  expect said.count(it => it.contains("you chose")) > 100
+  expect said.count(it => it.contains("rod left") and it.ends_with("mm")) > 100
+  expect said.count(it => it.ends_with("other arms")) > 100
+}
+
+test "a line that's typed twice is always pointed out" {
+  for seed in 0..100 {
+    text = Project(seed, :real).plan_file()
+    lines = text.lines()
+    for line in lines {
+      expect drilling_list(text + line) fails Mistake { line: some(at), .. }
+        and at == lines.size + 1
+    }
+  }
+}
