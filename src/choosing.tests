@@ -1,6 +1,6 @@
-import random
 import ./effort { Effort }
-import ./maker { Project, counterweights_on }
+import ./models/maker { Project, counterweights_on }
+import ./models/seeds { second_rng }
 import ./plan as plan_file
 import ./sheet
 
@@ -48,7 +48,7 @@ test "a list only changes if it had too many counterweights, or a rod that was t
 test "a plan with more than six rods is still compared, for as long as the effort lasts" {
   var changed = 0
   for seed in 0..100 {
-    var project = Project(seed, :toy), rng = random.new(u64(seed + 1_000_000))
+    var project = Project(seed, :toy), rng = second_rng(seed)
     project.stock_up(7, :toy, edit rng)
     (before, after) = before_and_after(project) else continue
     others = project.full_choices().filter_map(before_and_after)

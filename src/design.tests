@@ -1,7 +1,7 @@
-import random
 import ./fitting { Shortage }
-import ./maker { Project }
 import ./mobile { Hanger }
+import ./models/maker { Project }
+import ./models/seeds { second_rng }
 import ./plan as plan_file
 
 fn designed(text: Str) -> Arm { design(plan_file.read(text)) }
@@ -302,7 +302,7 @@ test "every refusal names the rod that was chosen for its arm, and no other" {
   set_time_limit(120s)
   var seen = Map<(Text, Bool), Int>()
   for seed in 0..1_000 {
-    var project = Project(seed, :real), rng = random.new(u64(seed + 1_000_000))
+    var project = Project(seed, :real), rng = second_rng(seed)
     project.stock_up(7, :real, edit rng)  // With fewer, a search that gave up would start again.
     project.choose_rods(edit rng)
     for steps_left in [3_000, 100_000, 3_000_000] {

@@ -1,7 +1,7 @@
 import ./mobile { Counterweight }
+import ./models/small_rods { Scales, small_rod }
 import ./row { Load }
 import ./settings { Limits }
-import ./small_rods { Scales, small_rod }
 
 // Drills a rod for pieces that are 40 mm wide. The weights are in milligrams.
 fn drilled(length: Int, rod_weight: Int, weights: [Int], style: Style = :spread) -> Drilling? {

@@ -1,5 +1,5 @@
 import ./effort { Effort }
-import ./maker { Project }
+import ./models/maker { Project }
 import ./plan
 
 fn fit_within(steps_left: Int, text: Str) {

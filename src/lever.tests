@@ -1,7 +1,7 @@
 import ./effort { OutOfEffort }
+import ./models/small_rods { Scales, small_rod }
 import ./row { Load }
 import ./settings { Limits }
-import ./small_rods { Scales, small_rod }
 
 test "a drilling is found whenever trying them all finds one" {
   scales = each(Scales.all)

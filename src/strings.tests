@@ -1,5 +1,5 @@
 import random
-import ./stringer { Rounding, Stringer }
+import ./models/stringer { Rounding, Stringer }
 
 // Long branches side by side, whose chosen strings can push each other down in turn.
 fn long_branches(edit rng: random.Rng) -> Map<Text, List<Text>> {

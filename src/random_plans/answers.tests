@@ -2,7 +2,7 @@
 // for thousands of plans.
 import ../design { NoDesign }
 import ../main { drilling_list }
-import ../maker { Project }
+import ../models/maker { Project }
 
 // Returns none if the plan is refused because nothing fits. Any other refusal fails the test.
 pub fn list_for(project: Project) -> Text? {

@@ -1,12 +1,12 @@
 // Checks that a plan which can be made gets a list.
-import random
 import ../design { NoDesign }
 import ../drilling { Style }
 import ../effort { Effort }
 import ../main { drilling_list }
-import ../maker { Project }
+import ../models/maker { Project }
+import ../models/seeds { second_rng }
+import ../models/small_rods { SmallRod }
 import ../row { Load, Row }
-import ../small_rods { SmallRod }
 import ./answers { list_for }
 
 test "a toy is only refused if no choice of rods and holes would make it" {
@@ -53,7 +53,7 @@ test "a real plan is refused just when no choice of rods and styles would make i
 test "an untidy plan that chooses its own rods gets the mobile that was meant" {
   var made = 0
   for seed in 0..500 {
-    var project = Project(seed, :real), rng = random.new(u64(seed + 1_000_000))
+    var project = Project(seed, :real), rng = second_rng(seed)
     project.choose_rods(edit rng)
     list = drilling_list(project.untidy_plan_file(edit rng)) catch NoDesign.no_fit(_) {
       expect not project.can_be_made(in_each_style)

@@ -1,11 +1,11 @@
 // Compares each list with those that other choices of rods get.
-import random
-import ../maker { Kind, Project, counterweights_on }
+import ../models/maker { Kind, Project, counterweights_on }
+import ../models/seeds { second_rng }
 import ./answers { list_for }
 
 // It has up to four arms, and about one in three has some of its rods chosen.
 fn project_with_six_rods(seed: Int, kind: Kind) -> Project {
-  var project = Project(seed, kind), rng = random.new(u64(seed + 1_000_000))
+  var project = Project(seed, kind), rng = second_rng(seed)
   project.stock_up(6, kind, edit rng)
   if rng.below(4) == 0 { project.choose_rods(edit rng) }
   project

@@ -1,9 +1,9 @@
 // Compares each list's strings with those of the slow model.
-import random
 import ../design { NoDesign }
 import ../main { drilling_list }
-import ../maker { Project }
-import ../stringer { Stringer }
+import ../models/maker { Project }
+import ../models/seeds { second_rng }
+import ../models/stringer { Stringer }
 import ../strings { NoStrings }
 
 test "the strings are listed or refused as the model says, and change nothing else" {
@@ -12,7 +12,7 @@ test "the strings are listed or refused as the model says, and change nothing el
   var listed = 0, refused = 0
   for seed in 0..600 {
     project = Project(seed, :real)
-    var rng = random.new(u64(seed + 1_000_000))
+    var rng = second_rng(seed)
     var model = Stringer(project.arms, project.clearance, edit rng)
     if has_step { model.choose_step(edit rng) }
     strung = model.add_to(project.plan_file())

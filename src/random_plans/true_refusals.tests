@@ -1,9 +1,9 @@
 // Checks that what a refusal says is true of the plan.
-import random
 import ../design { NoDesign }
 import ../entries { Mistake }
 import ../main { drilling_list }
-import ../maker { Project }
+import ../models/maker { Project }
+import ../models/seeds { second_rng }
 
 // A refusal for want of length: "found no rod for arm `ARM`: LEAD LENGTH mm to turn, and RODS".
 data Shortfall { arm: Text, lead: Text, length: Int, rods: Text }
@@ -24,7 +24,7 @@ fn read_shortfall(message: Str) -> Shortfall? {
 test "no rod that's shorter than a toy's arm is said to need has room for its parts" {
   var just_enough = 0, tries = 0
   for seed in 0..2_000 {
-    var project = Project(seed, :toy), rng = random.new(u64(seed + 1_000_000))
+    var project = Project(seed, :toy), rng = second_rng(seed)
     project.shorten_rods(edit rng)
     told = shortfall(project.plan_file()) else continue
     if told.lead == "its parts need at least" {
@@ -42,7 +42,7 @@ test "no rod that's shorter than a toy's arm is said to need has room for its pa
 test "what a refusal says about the rods is true of the plan, however that was typed" {
   var said = List<Text>()
   for seed in 0..2_000 {
-    var project = Project(seed, :real), rng = random.new(u64(seed + 1_000_000))
+    var project = Project(seed, :real), rng = second_rng(seed)
     project.shorten_rods(edit rng)
     if rng.below(2) == 0 { project.choose_rods(edit rng) }
     told = shortfall(project.untidy_plan_file(edit rng)) else continue

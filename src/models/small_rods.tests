@@ -1,9 +1,10 @@
 // Rods that are small enough to try every drilling on, and a plain model that does so. The model is
 // written from the spec, and calls none of the program's code.
 import random
-import ./mobile { Rod }
-import ./row { Load }
-import ./settings { Limits }
+import ../mobile { Rod }
+import ../row { Load }
+import ../settings { Limits }
+import ./seeds { second_rng }
 
 pub data SmallRod { rod: Rod, loads: List<Load>, limits: Limits }
 
@@ -19,7 +20,7 @@ pub fn small_rod(seed: Int, scales: Scales) -> SmallRod {
 
 // Most of these are light, since heavy loads that are weighed so finely seldom balance exactly.
 fn in_hundredths(seed: Int) -> SmallRod {
-  var small = in_tenths(seed), rng = random.new(u64(seed + 1_000_000))
+  var small = in_tenths(seed), rng = second_rng(seed)
   most = [6, 20, 300][rng.below(3)]
   small.rod.weight = 10 * (1 + rng.below(most))
   for edit load in small.loads {

@@ -1,9 +1,9 @@
 // A model of the maker, who writes a random plan, builds the mobile from the printed list, and sees
 // how it hangs. It's written from the spec, and calls none of the program's code.
 import random
-import ./mobile { Rod }
-import ./row { Load }
-import ./settings { Limits }
+import ../mobile { Rod }
+import ../row { Load }
+import ../settings { Limits }
 import ./small_rods { SmallRod, cut_to_fit }
 
 // Weights are in milligrams. A piece's `size` is its width, and a rod's is its length.
