@@ -1,6 +1,8 @@
 import ./effort { Effort }
-import ./models/maker { Project, counterweights_on }
+import ./models/list_reader { counterweights_on }
+import ./models/projects { Project }
 import ./models/seeds { second_rng }
+import ./models/typist { typed }
 import ./plan as plan_file
 import ./sheet
 
@@ -18,7 +20,7 @@ fn written(wanted: Plan, done: [Drilled]) -> Text {
 
 // The project's list before it's compared with any others, and after.
 fn before_and_after(project: Project) -> (Text, Text)? {
-  wanted = plan_file.read(project.plan_file())
+  wanted = plan_file.read(typed(project))
   var shop = full_workshop(wanted)
   var done = try fitted(edit shop)
   refining.refine(edit shop, edit done)
@@ -62,7 +64,7 @@ test "a plan with more than six rods is still compared, for as long as the effor
 test "a small plan that can be made is found again, wherever the first search's effort ran out" {
   var found = 0
   for seed in 0..300 {
-    wanted = plan_file.read(Project(seed, :real).plan_file())
+    wanted = plan_file.read(typed(Project(seed, :real)))
     if chooses_every_rod(wanted) { continue }  // Its one choice shares its effort with no other.
     var unhurried = full_workshop(wanted)
     can_be_made = fitted(edit unhurried) is not none

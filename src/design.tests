@@ -1,7 +1,8 @@
 import ./fitting { Shortage }
 import ./mobile { Hanger }
-import ./models/maker { Project }
+import ./models/projects { Project }
 import ./models/seeds { second_rng }
+import ./models/typist { typed_untidily }
 import ./plan as plan_file
 
 fn designed(text: Str) -> Arm { design(plan_file.read(text)) }
@@ -306,7 +307,7 @@ test "every refusal names the rod that was chosen for its arm, and no other" {
     project.stock_up(7, :real, edit rng)  // With fewer, a search that gave up would start again.
     project.choose_rods(edit rng)
     for steps_left in [3_000, 100_000, 3_000_000] {
-      message = refusal_within(steps_left, project.untidy_plan_file(edit rng)) else continue
+      message = refusal_within(steps_left, typed_untidily(project, edit rng)) else continue
       [lead, arm, ..] = message.split('`').list() else panic("a refusal names an arm")
       if project.chosen_rods.get(arm) is some(rod) {
         expect message.contains("rod `{rod}`, which you chose for it")

@@ -1,5 +1,6 @@
 import ./effort { Effort }
-import ./models/maker { Project }
+import ./models/projects { Project }
+import ./models/typist { typed }
 import ./plan
 
 fn fit_within(steps_left: Int, text: Str) {
@@ -35,7 +36,7 @@ test "whatever was made on the way, the refusal names the arm that the search co
 
   var made = 0
   for seed in 0..500 {
-    lower = Project(seed, :real).plan_file()
+    lower = typed(Project(seed, :real))
     if not fits_within(200_000, lower) { continue }
     expect fit_within(500_000, lower + rest) fails GaveUp { arm: "row", chosen_rod: some("pole") }
     made += 1
@@ -47,7 +48,7 @@ test "whatever was made on the way, the refusal names the arm that the search co
 test "a rod that was passed over is never counted as one that doesn't suit" {
   var gave_up = 0, unsure = 0
   for seed in 0..300 {
-    text = Project(seed, :real).plan_file()
+    text = typed(Project(seed, :real))
     if not fits_within(100_000_000, text) { continue }
     for steps_left in [3_000, 10_000, 30_000, 100_000] {
       fit_within(steps_left, text) catch e {

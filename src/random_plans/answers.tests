@@ -2,9 +2,10 @@
 // for thousands of plans.
 import ../design { NoDesign }
 import ../main { drilling_list }
-import ../models/maker { Project }
+import ../models/projects { Project }
+import ../models/typist { typed }
 
 // Returns none if the plan is refused because nothing fits. Any other refusal fails the test.
 pub fn list_for(project: Project) -> Text? {
-  drilling_list(project.plan_file()) catch NoDesign.no_fit(_) { return none }
+  drilling_list(typed(project)) catch NoDesign.no_fit(_) { return none }
 }

@@ -3,9 +3,10 @@ import ../design { NoDesign }
 import ../drilling { Style }
 import ../effort { Effort }
 import ../main { drilling_list }
-import ../models/maker { Project }
+import ../models/projects { Project }
 import ../models/seeds { second_rng }
 import ../models/small_rods { SmallRod }
+import ../models/typist { typed, typed_untidily }
 import ../row { Load, Row }
 import ./answers { list_for }
 
@@ -55,7 +56,7 @@ test "an untidy plan that chooses its own rods gets the mobile that was meant" {
   for seed in 0..500 {
     var project = Project(seed, :real), rng = second_rng(seed)
     project.choose_rods(edit rng)
-    list = drilling_list(project.untidy_plan_file(edit rng)) catch NoDesign.no_fit(_) {
+    list = drilling_list(typed_untidily(project, edit rng)) catch NoDesign.no_fit(_) {
       expect not project.can_be_made(in_each_style)
       continue
     }
@@ -72,7 +73,7 @@ test "a mobile that has been made before is found again from its rods" {
   var found = 0
   for seed in 0..1_000 {
     project = Project.known_to_fit(seed, slack) else continue
-    project.build_from(drilling_list(project.plan_file()))
+    project.build_from(drilling_list(typed(project)))
     found += 1
   }
 

@@ -1,5 +1,5 @@
 // Builds each mobile from its printed list, to see that it keeps the rules.
-import ../models/maker { Project }
+import ../models/projects { Project }
 import ./answers { list_for }
 
 test "a mobile that's built from the printed list keeps every rule" {

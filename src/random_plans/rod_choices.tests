@@ -1,5 +1,6 @@
 // Compares each list with those that other choices of rods get.
-import ../models/maker { Kind, Project, counterweights_on }
+import ../models/list_reader { counterweights_on }
+import ../models/projects { Kind, Project }
 import ../models/seeds { second_rng }
 import ./answers { list_for }
 

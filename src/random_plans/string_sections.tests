@@ -1,9 +1,10 @@
 // Compares each list's strings with those of the slow model.
 import ../design { NoDesign }
 import ../main { drilling_list }
-import ../models/maker { Project }
+import ../models/projects { Project }
 import ../models/seeds { second_rng }
 import ../models/stringer { Stringer }
+import ../models/typist { typed }
 import ../strings { NoStrings }
 
 test "the strings are listed or refused as the model says, and change nothing else" {
@@ -15,8 +16,8 @@ test "the strings are listed or refused as the model says, and change nothing el
     var rng = second_rng(seed)
     var model = Stringer(project.arms, project.clearance, edit rng)
     if has_step { model.choose_step(edit rng) }
-    strung = model.add_to(project.plan_file())
-    plain = drilling_list(project.plan_file()) catch NoDesign(reason) {
+    strung = model.add_to(typed(project))
+    plain = drilling_list(typed(project)) catch NoDesign(reason) {
       expect drilling_list(strung) fails NoDesign(same) and same == reason
       continue
     }

@@ -2,8 +2,9 @@
 import ../design { NoDesign }
 import ../entries { Mistake }
 import ../main { drilling_list }
-import ../models/maker { Project }
+import ../models/projects { Project }
 import ../models/seeds { second_rng }
+import ../models/typist { typed, typed_untidily }
 
 // A refusal for want of length: "found no rod for arm `ARM`: LEAD LENGTH mm to turn, and RODS".
 data Shortfall { arm: Text, lead: Text, length: Int, rods: Text }
@@ -26,7 +27,7 @@ test "no rod that's shorter than a toy's arm is said to need has room for its pa
   for seed in 0..2_000 {
     var project = Project(seed, :toy), rng = second_rng(seed)
     project.shorten_rods(edit rng)
-    told = shortfall(project.plan_file()) else continue
+    told = shortfall(typed(project)) else continue
     if told.lead == "its parts need at least" {
       expect not project.has_room_on(told.arm, told.length - 1)
       if project.has_room_on(told.arm, told.length) { just_enough += 1 }
@@ -45,7 +46,7 @@ test "what a refusal says about the rods is true of the plan, however that was t
     var project = Project(seed, :real), rng = second_rng(seed)
     project.shorten_rods(edit rng)
     if rng.below(2) == 0 { project.choose_rods(edit rng) }
-    told = shortfall(project.untidy_plan_file(edit rng)) else continue
+    told = shortfall(typed_untidily(project, edit rng)) else continue
     expect project.truths_about_rods(told.arm).has(told.rods)
     said.push(told.rods)
   }
@@ -57,7 +58,7 @@ test "what a refusal says about the rods is true of the plan, however that was t
 
 test "a line that's typed twice is always pointed out" {
   for seed in 0..100 {
-    text = Project(seed, :real).plan_file()
+    text = typed(Project(seed, :real))
     lines = text.lines()
     for line in lines {
       expect drilling_list(text + line) fails Mistake { line: some(at), .. }

@@ -4,19 +4,20 @@ import random
 import ../mobile { Rod }
 import ../row { Load }
 import ../settings { Limits }
+import ./list_reader { Made, read_list }
 import ./small_rods { SmallRod, cut_to_fit }
 
 // Weights are in milligrams. A piece's `size` is its width, and a rod's is its length.
-data Wood { weight: Int, size: Int }
+pub data Wood { weight: Int, size: Int }
 
-pub type Project {
+pub data Project {
   pieces: Map<Text, Wood> = Map(),
   rods: Map<Text, Wood> = Map(),
-  pub readonly arms: Map<Text, List<Text>> = Map(),
-  pub readonly chosen_rods: Map<Text, Text> = Map(),
+  arms: Map<Text, List<Text>> = Map(),
+  chosen_rods: Map<Text, Text> = Map(),
   margin: Int,
   spacing: Int,
-  pub readonly clearance: Int,
+  clearance: Int,
   max_counterweight: Int,
 }
 
@@ -65,27 +66,6 @@ pub fn Project.new(seed: Int, kind: Kind) -> Project {
   project
 }
 
-fn in_grams(weight: Int) -> Text { "{weight / 1_000}.{(weight % 1_000 / 10).zero_pad(2)} g" }
-
-pub fn Project.plan_file(self) -> Text {
-  var text = "end margin: {@margin} mm\nhole spacing: {@spacing} mm\nclearance: {@clearance} mm\n"
-  text.add("max counterweight: {in_grams(@max_counterweight)}\n")
-  for name, it in @pieces {
-    text.add("piece {name}: {in_grams(it.weight)}, {it.size} mm\n")
-  }
-
-  for name, it in @rods {
-    text.add("rod {name}: {in_grams(it.weight)}, {it.size} mm\n")
-  }
-
-  for name, parts in @arms {
-    on = if @chosen_rods.get(name) is some(rod) { " on {rod}" } else { "" }
-    text.add("arm {name}{on}: {parts.join(", ")}\n")
-  }
-
-  text
-}
-
 // Chooses the rod for about half of the arms.
 pub fn Project.choose_rods(edit self, edit rng: random.Rng) {
   var rods = @rods.keys()
@@ -109,71 +89,6 @@ pub fn Project.shorten_rods(edit self, edit rng: random.Rng) {
   for name in @rods.keys() {
     if rng.below(2) == 0 { @rods[name].size /= 3 }
   }
-}
-
-// The same plan as a careless typist would write it. The pieces and the rods keep their order and
-// their spelling, which the list repeats.
-pub fn Project.untidy_plan_file(self, edit rng: random.Rng) -> Text {
-  var lines = List<Text>(), others = List<Text>()
-  for line in @plan_file().lines() {
-    (head, some(values)) = line.cut(':') else panic("a line has a colon")
-    var words = head.words().list().map(word => "{word}")
-    is_wood = words[0] is "piece" | "rod"
-    for at, edit word in words {
-      if at != 1 and rng.below(2) == 0 { word = word.upper_ascii() }
-    }
-
-    var items = values.split(',').list().map(item => "{item}")
-    if is_wood { rng.shuffle(edit items) }
-    for edit item in items {
-      if rng.below(2) == 0 { item = item.upper_ascii().replace(" ", "") }
-    }
-
-    ending = ["\n", "\r\n", " # piece x: 1 g, 1 mm\n", "\n\t\n"][rng.below(4)]
-    untidy = " {words.join(" \t")} :{items.join(",")}{ending}"
-    if is_wood { lines.push(untidy) } else { others.push(untidy) }
-  }
-
-  for line in others { lines.insert(rng.below(lines.size + 1), line) }
-  lines.join("")
-}
-
-// One numbered section of the list.
-data Made {
-  rod: Text,
-  pivot: Int? = none,
-  holes: List<(Text, Int)> = [],
-  counterweights: List<(Int, Int)> = [],
-}
-
-type Grams = Decimal(3)
-
-fn read_list(list: Str) -> Map<Text, Made> {
-  var made = Map<Text, Made>(), arm = ""
-  for line in list.lines() {
-    words = line.words().list()
-    if words is [_, "Arm", name, "on", "level", _, "use", "rod", rod, ..] {
-      arm = name.trim_suffix(",")
-      made[arm] = Made { rod }
-    }
-
-    [number, "mm", ..] = words else continue
-    mark = number.to_int() else panic("a mark is a whole number")
-    match words[2..] {
-      ["drill", "BALANCE", ..] => made[arm].pivot = mark
-      ["drill", "for", "arm", name, ..] | ["drill", "for", name, ..] =>
-        made[arm].holes.push((name, mark))
-      ["stick", "a", weight, "g", ..] =>
-        made[arm].counterweights.push(((Grams.read(weight) else panic("a weight")).units, mark))
-      else => panic("the maker can't follow this line")
-    }
-  }
-
-  made
-}
-
-pub fn counterweights_on(list: Str) -> Int {
-  read_list(list).count((_, arm) => not arm.counterweights.is_empty())
 }
 
 // The same project, with each arm's rod chosen as it is on the list.
