@@ -4,7 +4,7 @@ import random
 import ../mobile { Rod }
 import ../row { Load }
 import ../settings { Limits }
-import ./list_reader { Made, read_list }
+import ./list_reader { read_list }
 import ./small_rods { SmallRod, cut_to_fit }
 
 // Weights are in milligrams. A piece's `size` is its width, and a rod's is its length.
@@ -128,66 +128,7 @@ fn Project.choosing(self, arm: Str, rod: Str) -> Project {
   project
 }
 
-// Where a piece or a rod may be along a line, in half millimeters from some string. Things come
-// closest when all the rods lie along one line, each one way round or the other.
-data Shadow { level: Int, from: Int, to: Int }
-
-// Tests a piece or an arm and all below it. Returns its weight, and every shadow that it can cast.
-fn Project.hang(self, name: Str, made: Map<Text, Made>) -> (Int, List<Shadow>) {
-  if @pieces.get(name) is some(piece) {
-    return (piece.weight, [Shadow { level: 0, from: -piece.size, to: piece.size }])
-  }
-
-  arm = made[name]
-  rod = @rods[arm.rod]
-  pivot = arm.pivot else panic("an arm has a balance point")
-  expect arm.holes.map(hole => hole.0) == @arms[name]
-
-  all_holes = (arm.holes.map(hole => hole.1) + [pivot]).sorted()
-  expect all_holes.all(hole => hole >= @margin and rod.size - hole >= @margin)
-  for i in 1..all_holes.size { expect all_holes[i] - all_holes[i - 1] >= @spacing }
-
-  // The moment is about the rod's left end, and doubled.
-  var weight = rod.weight, moment = rod.weight * rod.size
-  expect arm.counterweights.size <= 1 and arm.counterweights.sum(it => it.0) <= @max_counterweight
-  for (extra, mark) in arm.counterweights {
-    expect mark >= @margin and rod.size - mark >= @margin
-    weight += extra
-    moment += 2 * extra * mark
-  }
-
-  var shadows: List<Shadow> = [Shadow { level: 0, from: -2 * pivot, to: 2 * (rod.size - pivot) }]
-  for (part, hole) in arm.holes {
-    (part_weight, below) = @hang(part, made)
-    weight += part_weight
-    moment += 2 * part_weight * hole
-    shift = 2 * (hole - pivot)
-    moved =
-      below.map(it => Shadow { level: it.level + 1, from: it.from + shift, to: it.to + shift })
-    for left in shadows {
-      expect moved.all(right => right.level != left.level or right.from - left.to >= 2 * @clearance)
-    }
-
-    shadows.extend(moved)
-  }
-
-  expect moment == 2 * weight * pivot
-  (weight, shadows + shadows.map(it => Shadow { level: it.level, from: -it.to, to: -it.from }))
-}
-
-// What a piece or an arm amounts to for the rod above it.
-fn Project.load(self, name: Str, made: Map<Text, Made>) -> Load {
-  (weight, shadows) = @hang(name, made)
-  var sweeps = List<Int>()
-  for shadow in shadows {
-    sweeps.grow_to(shadow.level + 1, 0)
-    sweeps[shadow.level] = max(sweeps[shadow.level], shadow.to)
-  }
-
-  Load { weight, sweeps }
-}
-
-fn Project.on_rod(self, name: Str, loads: [Load]) -> SmallRod {
+pub fn Project.on_rod(self, name: Str, loads: [Load]) -> SmallRod {
   SmallRod {
     rod: Rod { name, weight: @rods[name].weight, length: @rods[name].size },
     loads,
@@ -195,22 +136,13 @@ fn Project.on_rod(self, name: Str, loads: [Load]) -> SmallRod {
   }
 }
 
-fn Project.limits(self) -> Limits {
+pub fn Project.limits(self) -> Limits {
   Limits {
     end_margin: @margin,
     hole_spacing: @spacing,
     clearance: @clearance,
     max_counterweight: @max_counterweight,
   }
-}
-
-// Each rod that the list gives a counterweight, with what really hangs from it, and that weight.
-pub fn Project.helped_rods(self, list: Str) -> List<(SmallRod, Int)> {
-  made = read_list(list)
-  made.filter_map((name, arm) => {
-    (weight, _) = try arm.counterweights.first()
-    (@on_rod(arm.rod, @arms[name].map(part => @load(part, made))), weight)
-  })
 }
 
 // Tries every rod for every arm, and every one of the drillings that `outcomes` gives for each.
@@ -303,89 +235,4 @@ fn Project.cut_rods(edit self, name: Str, slack: Int, edit rng: random.Rng) -> L
   }
 
   none
-}
-
-pub fn Project.build_from(self, list: Str) {
-  made = read_list(list)
-  expect Set.of(made.map((_, arm) => arm.rod)).size == @arms.size
-  for arm, rod in @chosen_rods { expect made[arm].rod == rod }
-  (weight, shadows) = @hang("arm0", made)
-  width = shadows.map(it => it.to).max() else panic("the top rod casts a shadow")
-
-  // The rods, marks and counterweights settle every other word and number on the list.
-  var lines: List<Text> = [
-    "DRILLING LIST",
-    "The mobile weighs {printed(weight)} g, and turns in a circle {width} mm across.",
-    "Holes are at least {@margin} mm from an end, and {@spacing} mm from each other.",
-    "Things on the same level pass at least {@clearance} mm apart.",
-    "Mark one end of each rod, and measure from it to the center of each hole.",
-    "",
-  ]
-
-  for index, arm in @bottom_up("arm0") { lines.append(@section(index + 1, arm, made)) }
-  lines.append(@closing(made))
-  expect list.lines().map(line => line.words().list().join(" ")) == lines
-}
-
-fn printed(thousandths: Int) -> Text {
-  decimals = (thousandths % 1_000).zero_pad(3).trim_suffix("0").trim_suffix("0").trim_suffix("0")
-  "{thousandths / 1_000}.{decimals}".trim_suffix(".")
-}
-
-fn Project.bottom_up(self, name: Str) -> List<Text> {
-  parts = @arms.get(name) else return []
-  parts.flat_map(part => @bottom_up(part)) + [name]
-}
-
-fn Project.arm_above(self, name: Str) -> Text? {
-  @arms.keys().first_where(arm => @arms[arm].has(name))
-}
-
-fn Project.level(self, name: Str) -> Int {
-  if @arm_above(name) is some(above) { @level(above) + 1 } else { 0 }
-}
-
-fn Project.section(self, number: Int, name: Str, made: Map<Text, Made>) -> List<Text> {
-  arm = made[name]
-  rod = @rods[arm.rod]
-  pivot = arm.pivot else panic("an arm has a balance point")
-  support = if @arm_above(name) is some(above) { "arm {above}" } else { "the ceiling" }
-  var rows: List<(Int, Text)> = [(pivot, "drill BALANCE POINT, hangs from {support}")]
-  var pulls = List<(Int, Int)>()  // Each weight, and its mark in thousandths of a millimeter.
-  for (part, hole) in arm.holes {
-    (weight, _) = @hang(part, made)
-    kind = if @arms.has(part) { "arm " } else { "" }
-    rows.push((hole, "drill for {kind}{part} ({printed(weight)} g)"))
-    pulls.push((weight, 1_000 * hole))
-  }
-
-  pulls.push((rod.weight, 500 * rod.size))
-  for (weight, mark) in arm.counterweights {
-    rows.push((mark, "stick a {printed(weight)} g counterweight (it needs no hole)"))
-    pulls.push((weight, 1_000 * mark))
-  }
-
-  var left = List<Text>(), right = List<Text>()
-  for (weight, mark) in pulls {
-    reach = mark - 1_000 * pivot
-    if reach < 0 { left.push("{printed(weight)} x {printed(-reach)}") }
-    if reach > 0 { right.push("{printed(weight)} x {printed(reach)}") }
-  }
-
-  wood = "{arm.rod} ({rod.size} mm, {printed(rod.weight)} g)"
-  var lines: List<Text> = ["{number}. Arm {name}, on level {@level(name)}: use rod {wood}"]
-  for (mark, words) in rows.sorted_by(row => row.0) { lines.push("{mark} mm {words}") }
-  lines + ["Check (g x mm): {left.join(" + ")} = {right.join(" + ")}", ""]
-}
-
-fn Project.closing(self, made: Map<Text, Made>) -> List<Text> {
-  var lines: List<Text> = ["Cut the strings so that each level hangs clear below the one above it."]
-  rods = @rods.keys().filter(rod => not made.any((_, arm) => arm.rod == rod))
-  if not rods.is_empty() { lines.push("Rods left over: {rods.join(", ")}") }
-  pieces = @pieces.keys().filter(piece => @arm_above(piece) is none)
-  if not pieces.is_empty() {
-    lines.push("Pieces that aren't in the plan: {pieces.join(", ")}")
-  }
-
-  lines
 }

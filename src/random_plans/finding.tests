@@ -4,6 +4,7 @@ import ../drilling { Style }
 import ../effort { Effort }
 import ../main { drilling_list }
 import ../models/projects { Project }
+import ../models/proofreader { check_list }
 import ../models/seeds { second_rng }
 import ../models/small_rods { SmallRod }
 import ../models/typist { typed, typed_untidily }
@@ -61,7 +62,7 @@ test "an untidy plan that chooses its own rods gets the mobile that was meant" {
       continue
     }
 
-    project.build_from(list)
+    check_list(project, list)
     made += 1
   }
 
@@ -73,7 +74,7 @@ test "a mobile that has been made before is found again from its rods" {
   var found = 0
   for seed in 0..1_000 {
     project = Project.known_to_fit(seed, slack) else continue
-    project.build_from(drilling_list(typed(project)))
+    check_list(project, drilling_list(typed(project)))
     found += 1
   }
 

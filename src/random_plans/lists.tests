@@ -1,5 +1,7 @@
 // Builds each mobile from its printed list, to see that it keeps the rules.
+import ../models/maker { helped_rods }
 import ../models/projects { Project }
+import ../models/proofreader { check_list }
 import ./answers { list_for }
 
 test "a mobile that's built from the printed list keeps every rule" {
@@ -8,8 +10,8 @@ test "a mobile that's built from the printed list keeps every rule" {
   for seed in 0..1_000 {
     project = Project(seed, :real)
     list = list_for(project) else continue
-    project.build_from(list)
-    for (rod, _) in project.helped_rods(list) { expect not rod.has_exact() }
+    check_list(project, list)
+    for (rod, _) in helped_rods(project, list) { expect not rod.has_exact() }
     made += 1
     if list.contains("counterweight") { with_counterweight += 1 }
   }
@@ -23,8 +25,8 @@ test "a finished toy has just the counterweights that the model picks" {
   for seed in 0..1_000 {
     project = Project(seed, :toy)
     list = list_for(project) else continue
-    project.build_from(list)
-    for (rod, weight) in project.helped_rods(list) {
+    check_list(project, list)
+    for (rod, weight) in helped_rods(project, list) {
       expect rod.exact().is_empty() and rod.best_counterweight() == weight
       helped += 1
     }
