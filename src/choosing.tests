@@ -1,4 +1,5 @@
 import ./effort { Effort }
+import ./models/choices { full_choices, shorter_choices }
 import ./models/list_reader { counterweights_on }
 import ./models/projects { Project }
 import ./models/seeds { second_rng }
@@ -38,7 +39,7 @@ test "a list only changes if it had too many counterweights, or a rod that was t
     if counterweights_on(after) < counterweights_on(before) {
       saved += 1
     } else if after != before {
-      shorter = project.shorter_choices(before).filter_map(before_and_after)
+      shorter = shorter_choices(project, before).filter_map(before_and_after)
       expect shorter.any(lists => counterweights_on(lists.1) <= counterweights_on(before))
       shortened += 1
     }
@@ -53,7 +54,7 @@ test "a plan with more than six rods is still compared, for as long as the effor
     var project = Project(seed, :toy), rng = second_rng(seed)
     project.stock_up(7, :toy, edit rng)
     (before, after) = before_and_after(project) else continue
-    others = project.full_choices().filter_map(before_and_after)
+    others = full_choices(project).filter_map(before_and_after)
     expect others.all(lists => counterweights_on(lists.1) >= counterweights_on(after))
     if after != before { changed += 1 }
   }

@@ -1,10 +1,8 @@
-// A model of the maker, who writes a random plan, builds the mobile from the printed list, and sees
-// how it hangs. It's written from the spec, and calls none of the program's code.
+// Draws random projects for the tests. A project is what a maker has in mind before typing a plan.
 import random
 import ../mobile { Rod }
 import ../row { Load }
 import ../settings { Limits }
-import ./list_reader { read_list }
 import ./small_rods { SmallRod, cut_to_fit }
 
 // Weights are in milligrams. A piece's `size` is its width, and a rod's is its length.
@@ -91,43 +89,6 @@ pub fn Project.shorten_rods(edit self, edit rng: random.Rng) {
   }
 }
 
-// The same project, with each arm's rod chosen as it is on the list.
-pub fn Project.on_rods_of(self, list: Str) -> Project {
-  Project { ..self, chosen_rods: Map.of_pairs(read_list(list).map((arm, it) => (arm, it.rod))) }
-}
-
-// Each way to choose a rod for every arm that has none chosen yet.
-pub fn Project.full_choices(self) -> List<Project> {
-  arms = @arms.keys()
-  arm = arms.first_where(it => not @chosen_rods.has(it)) else return [self]
-  @free_rods().flat_map(rod => @choosing(arm, rod).full_choices())
-}
-
-// Each way to move one arm whose rod wasn't chosen to a shorter rod that the list leaves over, with
-// the others keeping theirs.
-pub fn Project.shorter_choices(self, list: Str) -> List<Project> {
-  listed = @on_rods_of(list)
-  var choices = List<Project>()
-  for arm, own in listed.chosen_rods {
-    if @chosen_rods.has(arm) { continue }
-    for rod in listed.free_rods() {
-      if @rods[rod].size < @rods[own].size { choices.push(listed.choosing(arm, rod)) }
-    }
-  }
-
-  choices
-}
-
-fn Project.free_rods(self) -> List<Text> {
-  @rods.keys().filter(rod => not @chosen_rods.values().has(rod))
-}
-
-fn Project.choosing(self, arm: Str, rod: Str) -> Project {
-  var project = self
-  project.chosen_rods[arm] = rod
-  project
-}
-
 pub fn Project.on_rod(self, name: Str, loads: [Load]) -> SmallRod {
   SmallRod {
     rod: Rod { name, weight: @rods[name].weight, length: @rods[name].size },
@@ -143,75 +104,6 @@ pub fn Project.limits(self) -> Limits {
     clearance: @clearance,
     max_counterweight: @max_counterweight,
   }
-}
-
-// Tries every rod for every arm, and every one of the drillings that `outcomes` gives for each.
-pub fn Project.can_be_made(self, outcomes: fn(SmallRod) -> List<Load>) -> Bool {
-  not @ways("arm0", outcomes).is_empty()
-}
-
-// One way to make a piece or an arm, and the rods that it uses up.
-data Way { rods: List<Text>, load: Load }
-
-fn Project.ways(self, name: Str, outcomes: fn(SmallRod) -> List<Load>) -> List<Way> {
-  if @pieces.get(name) is some(piece) {
-    return [Way { rods: [], load: Load { weight: piece.weight, sweeps: [piece.size] } }]
-  }
-
-  var found = Set<Way>()
-  for row in @rows(name, outcomes) {
-    for rod, _ in @rods {
-      rods = (row.flat_map(way => way.rods) + [rod]).sorted()
-      if Set.of(rods).size < rods.size { continue }
-      if @chosen_rods.any((arm, chosen) => (rod == chosen) != (name == arm)) { continue }
-      for load in outcomes(@on_rod(rod, row.map(way => way.load))) { found.add(Way { rods, load }) }
-
-      if name == "arm0" and not found.is_empty() { return found.keys() }
-    }
-  }
-
-  found.keys()
-}
-
-// Every choice of one way for each of an arm's parts. Two of them may want the same rod.
-fn Project.rows(self, arm: Str, outcomes: fn(SmallRod) -> List<Load>) -> List<List<Way>> {
-  var rows: List<List<Way>> = [[]]
-  for part in @arms[arm] {
-    ways = @ways(part, outcomes)
-    rows = rows.flat_map(row => ways.map(way => row + [way]))
-  }
-
-  rows
-}
-
-// Whether a new rod of this length would have room for a toy arm's parts, drilled in any way.
-pub fn Project.has_room_on(self, arm: Str, length: Int) -> Bool {
-  rod = Rod { name: "new", weight: 1_000, length }
-  @rows(arm, lower => lower.outcomes()).any(row => {
-    used = row.flat_map(way => way.rods)
-    small = SmallRod { rod, loads: row.map(way => way.load), limits: @limits() }
-    Set.of(used).size == used.size and not small.allowed().is_empty()
-  })
-}
-
-pub fn Project.holds_an_arm(self, arm: Str) -> Bool { @arms[arm].any(part => @arms.has(part)) }
-
-// Each thing that a refusal could truly say of the rods that an arm had.
-pub fn Project.truths_about_rods(self, arm: Str) -> List<Text> {
-  if @chosen_rods.get(arm) is some(rod) {
-    return ["rod `{rod}`, which you chose for it, is {@rods[rod].size} mm"]
-  }
-
-  chosen = @chosen_rods.values()
-  free = @rods.keys().filter(rod => not chosen.has(rod)).map(rod => @rods[rod].size)
-
-  // A longer rod that the plan leaves free can only have gone to another arm with no chosen rod.
-  takers = @arms.size - chosen.size - 1
-  free.filter(length => free.count(other => other > length) <= takers).map(length => {
-    is_longest = @rods.all((_, rod) => rod.size <= length)
-    others = if is_longest { "" } else { "; the longer rods went to other arms" }
-    "the longest rod left for it is {length} mm{others}"
-  })
 }
 
 // A project whose rods are just those of a mobile that the maker has already made. Returns none if

@@ -8,6 +8,7 @@ import ../models/proofreader { check_list }
 import ../models/seeds { second_rng }
 import ../models/small_rods { SmallRod }
 import ../models/typist { typed, typed_untidily }
+import ../models/ways { can_be_made }
 import ../row { Load, Row }
 import ./answers { list_for }
 
@@ -17,10 +18,10 @@ test "a toy is only refused if no choice of rods and holes would make it" {
   for seed in 0..1_000 {
     project = Project(seed, :toy)
     if list_for(project) is none {
-      expect not project.can_be_made(rod => rod.outcomes())
+      expect not can_be_made(project, rod => rod.outcomes())
       refused += 1
     } else if seed < 200 {
-      expect project.can_be_made(rod => rod.outcomes())  // Or the model could always say no.
+      expect can_be_made(project, rod => rod.outcomes())  // Or the model could always say no.
     }
   }
 
@@ -48,7 +49,7 @@ test "a real plan is refused just when no choice of rods and styles would make i
   set_time_limit(120s)
   for seed in 0..1_000 {
     project = Project(seed, :real)
-    expect (list_for(project) is none) == not project.can_be_made(in_each_style)
+    expect (list_for(project) is none) == not can_be_made(project, in_each_style)
   }
 }
 
@@ -58,7 +59,7 @@ test "an untidy plan that chooses its own rods gets the mobile that was meant" {
     var project = Project(seed, :real), rng = second_rng(seed)
     project.choose_rods(edit rng)
     list = drilling_list(typed_untidily(project, edit rng)) catch NoDesign.no_fit(_) {
-      expect not project.can_be_made(in_each_style)
+      expect not can_be_made(project, in_each_style)
       continue
     }
 
@@ -84,7 +85,7 @@ test "a mobile that has been made before is found again from its rods" {
 // Five times as many seeds as the tests above try turned up just these two misses. See README.md.
 test "the search is known to miss these random plans" {
   toy = Project(4_886, :toy)
-  expect list_for(toy) is none and toy.can_be_made(rod => rod.outcomes())
+  expect list_for(toy) is none and can_be_made(toy, rod => rod.outcomes())
   real = Project.known_to_fit(3_510, slack: 10) else panic("this seed gives a mobile")
-  expect list_for(real) is none and not real.can_be_made(in_each_style)
+  expect list_for(real) is none and not can_be_made(real, in_each_style)
 }

@@ -1,4 +1,5 @@
 // Compares each list with those that other choices of rods get.
+import ../models/choices { full_choices, shorter_choices }
 import ../models/list_reader { counterweights_on }
 import ../models/projects { Kind, Project }
 import ../models/seeds { second_rng }
@@ -19,7 +20,7 @@ test "no arm could take a shorter leftover rod and get a list with no more count
   for seed in 0..400 {
     project = project_with_six_rods(seed, kind)
     list = list_for(project) else continue
-    for other in project.shorter_choices(list).filter_map(list_for) {
+    for other in shorter_choices(project, list).filter_map(list_for) {
       expect counterweights_on(other) > counterweights_on(list)
       compared += 1
     }
@@ -34,7 +35,7 @@ test "a list is one that some choice of every rod gets, and none gets fewer coun
   var helped = 0, largest = 0
   for seed in 0..100 {
     project = project_with_six_rods(seed, kind)
-    others = project.full_choices().filter_map(list_for)
+    others = full_choices(project).filter_map(list_for)
     list = list_for(project) else {
       expect others.is_empty()
       continue
