@@ -1,5 +1,5 @@
 import ./effort { Effort }
-import ./models/projects { Project }
+import ./models/projects { Project, top_arm }
 import ./models/typist { typed }
 import ./plan
 
@@ -32,7 +32,7 @@ test "whatever was made on the way, the refusal names the arm that the search co
   birds = List.filled_by(each(100, 200), at => "bird{at}")
   var rest = "rod pole: 9000 mm, 900 g\nrod beam: 9999 mm, 999 g\n"
   for at, bird in birds { rest.add("piece {bird}: {10 + at * 37 % 80}.1 g, 5 mm\n") }
-  rest.add("arm row on pole: {birds.join(", ")}\narm top on beam: arm0, row\n")
+  rest.add("arm row on pole: {birds.join(", ")}\narm top on beam: {top_arm}, row\n")
 
   var made = 0
   for seed in 0..500 {

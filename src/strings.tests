@@ -1,12 +1,15 @@
 import random
+import ./models/projects { arm_name }
 import ./models/stringer { Rounding, Stringer }
 
 // Long branches side by side, whose chosen strings can push each other down in turn.
 fn long_branches(edit rng: random.Rng) -> Map<Text, List<Text>> {
   var arms = Map<Text, List<Text>>()
   for arm in 0..4 + rng.below(7) {
-    arms["arm{arm}"] = []
-    if arm > 0 { arms["arm{max(0, arm - 2 - rng.below(2))}"].push("arm{arm}") }
+    arms[arm_name(arm)] = []
+    if arm > 0 {
+      arms[arm_name(max(0, arm - 2 - rng.below(2)))].push(arm_name(arm))
+    }
   }
 
   for at, arm in arms.keys() {

@@ -2,14 +2,14 @@
 // written from the spec, and calls none of the program's code.
 import ../row { Load }
 import ./list_reader { Made, read_list }
-import ./projects { Project }
+import ./projects { Project, top_arm }
 import ./small_rods { SmallRod }
 
 // Tests the whole mobile against the project and the rules. Returns its weight and its width.
 pub fn build(project: Project, made: Map<Text, Made>) -> (Int, Int) {
   expect Set.of(made.map((_, arm) => arm.rod)).size == project.arms.size
   for arm, rod in project.chosen_rods { expect made[arm].rod == rod }
-  (weight, shadows) = hang(project, "arm0", made)
+  (weight, shadows) = hang(project, top_arm, made)
   (weight, shadows.map(it => it.to).max() else panic("the top rod casts a shadow"))
 }
 

@@ -5,6 +5,11 @@ import ../row { Load }
 import ../settings { Limits }
 import ./small_rods { SmallRod, cut_to_fit }
 
+// Arms are numbered from the top, so each hangs from one with a lower number.
+pub fn arm_name(number: Int) -> Text { "arm{number}" }
+
+pub const top_arm = arm_name(0)
+
 // Weights are in milligrams. A piece's `size` is its width, and a rod's is its length.
 pub data Wood { weight: Int, size: Int }
 
@@ -37,12 +42,12 @@ pub fn Project.new(seed: Int, kind: Kind) -> Project {
   unit = [10, 100, 1_000][rng.below(3)]
   arm_count = 1 + rng.below(kind.parts)
   for arm in 0..arm_count {
-    project.arms["arm{arm}"] = []
-    if arm > 0 { project.arms["arm{rng.below(arm)}"].push("arm{arm}") }
+    project.arms[arm_name(arm)] = []
+    if arm > 0 { project.arms[arm_name(rng.below(arm))].push(arm_name(arm)) }
   }
 
   for arm in 0..arm_count {
-    edit parts = project.arms["arm{arm}"]
+    edit parts = project.arms[arm_name(arm)]
     for _ in parts.size..1 + rng.below(kind.parts) {
       name = "piece{project.pieces.size}"
       weight = unit * (1 + rng.below(3 * kind.weight / unit))
@@ -56,7 +61,7 @@ pub fn Project.new(seed: Int, kind: Kind) -> Project {
     project.rods["rod{rod}"] = Wood { weight, size: kind.shortest + rng.below(kind.lengths) }
   }
 
-  if rng.below(4) == 0 { project.chosen_rods["arm0"] = "rod0" }
+  if rng.below(4) == 0 { project.chosen_rods[top_arm] = "rod0" }
   for spare in 0..rng.below(3) {
     project.pieces["spare{spare}"] = Wood { weight: unit, size: 9 }
   }
@@ -112,7 +117,7 @@ pub fn Project.known_to_fit(seed: Int, slack: Int) -> Project? {
   var project = Project(seed, :real), rng = random.new(u64(seed))
   project.rods = Map()
   project.chosen_rods = Map()
-  _ = try project.cut_rods("arm0", slack, edit rng)
+  _ = try project.cut_rods(top_arm, slack, edit rng)
   project
 }
 

@@ -2,7 +2,7 @@
 // code.
 import ./list_reader { Made, read_list }
 import ./maker { build, load_of }
-import ./projects { Project }
+import ./projects { Project, top_arm }
 
 // Builds the mobile from the list, and then checks each of the list's lines.
 pub fn check_list(project: Project, list: Str) {
@@ -19,7 +19,7 @@ pub fn check_list(project: Project, list: Str) {
     "",
   ]
 
-  for index, arm in bottom_up(project, "arm0") {
+  for index, arm in bottom_up(project, top_arm) {
     lines.append(section(project, index + 1, arm, made))
   }
 

@@ -1,8 +1,8 @@
 // A slow model of the strings, for random heights and choices. It's written from the rules,
 // compares every pair of things, and calls none of the program's code.
 import random
+import ./projects { top_arm }
 
-const top = "arm0"
 const ceiling = "the ceiling"
 
 pub type Stringer {
@@ -70,7 +70,7 @@ pub fn Stringer.add_to(self, plan_file: Str) -> Text {
 }
 
 // Everything that hangs, in the order that its string is listed.
-pub fn Stringer.names(self) -> List<Text> { @names_below(top) + [top] }
+pub fn Stringer.names(self) -> List<Text> { @names_below(top_arm) + [top_arm] }
 
 fn Stringer.names_below(self, name: Str) -> List<Text> {
   parts = @arms.get(name) else return []
@@ -82,7 +82,7 @@ fn Stringer.support(self, name: Str) -> Text {
 }
 
 fn Stringer.level(self, name: Str) -> Int {
-  if name == top { 0 } else { @level(@support(name)) + 1 }
+  if name == top_arm { 0 } else { @level(@support(name)) + 1 }
 }
 
 // The total of the chosen strings between a thing and the ceiling. The rest are whole steps.

@@ -2,12 +2,12 @@
 // code.
 import ../mobile { Rod }
 import ../row { Load }
-import ./projects { Project }
+import ./projects { Project, top_arm }
 import ./small_rods { SmallRod }
 
 // Tries every rod for every arm, and every one of the drillings that `outcomes` gives for each.
 pub fn can_be_made(project: Project, outcomes: fn(SmallRod) -> List<Load>) -> Bool {
-  not ways_to_make(project, "arm0", outcomes).is_empty()
+  not ways_to_make(project, top_arm, outcomes).is_empty()
 }
 
 // One way to make a piece or an arm, and the rods that it uses up.
@@ -28,7 +28,7 @@ fn ways_to_make(project: Project, name: Str, outcomes: fn(SmallRod) -> List<Load
         found.add(Way { rods, load })
       }
 
-      if name == "arm0" and not found.is_empty() { return found.keys() }
+      if name == top_arm and not found.is_empty() { return found.keys() }
     }
   }
 
