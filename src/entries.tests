@@ -1,7 +1,4 @@
-fn mistake_in(text: Str) -> Text {
-  _ = read(text) catch e { return "{e.line else 0}: {e.message}" }
-  "no mistake"
-}
+import ./helpers/mistakes { mistake_in }
 
 test "each kind of line is read" {
   entries = read("""
@@ -41,7 +38,7 @@ test "a comment doesn't hide a line that follows an unusual line break" {
   line_break = each("\r", "\u{b}", "\u{c}", "\u{85}", "\u{2028}", "\u{2029}")
   expect mistake_in("clearance: 5 mm  # close{line_break}end margin: 25 mm")
     == "1: there's an unusual line break in this comment, which would hide the next line"
-  expect mistake_in("clearance: 5 mm  # close{line_break}\r\nend margin: 25 mm") == "no mistake"
+  expect read("clearance: 5 mm  # close{line_break}\r\nend margin: 25 mm").limits.end_margin == 25
 }
 
 test "a weight is never rounded or guessed at" {
