@@ -122,35 +122,6 @@ test "two arms swap rods if that saves a counterweight" {
   expect rods_in(top) == ["even", "odd"] and top.counterweight is none
 }
 
-test "a mobile whose rods can't be bettered stays, though choosing them would give other holes" {
-  text = """
-    piece a: 31.2 g, 40 mm
-    piece b: 79.5 g, 20 mm
-    piece c: 64.4 g, 30 mm
-    piece d: 15.4 g, 60 mm
-    piece e: 74.6 g, 60 mm
-    piece f: 54.9 g, 50 mm
-    piece g: 56.9 g, 40 mm
-    rod ash: 458 mm, 24.5 g
-    rod gum: 500 mm, 19.3 g
-    rod oak: 545 mm, 16.2 g
-    rod pine: 239 mm, 5 g
-    max counterweight: 1 g
-    arm top: left, right, a
-    arm left: b, c, d
-    arm right: e, f, g
-    """
-  free = designed(text)
-  chosen = designed(
-    text
-      .replace("top:", "top on oak:")
-      .replace("left:", "left on ash:")
-      .replace("right:", "right on pine:")
-  )
-  expect rods_in(free) == rods_in(chosen)
-  expect free.counterweight?.weight == 775 and chosen.counterweight?.weight == 500
-}
-
 test "a counterweight is never added just to save room, even if the plan is then refused" {
   // The lighter rod only balances exactly far from its middle, and so sweeps a wide circle.
   text = """

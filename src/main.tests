@@ -2,6 +2,7 @@
 // worked cases of each feature are in cases/, and the tests of random plans are in random_plans/.
 import server/scenarios { CommandResult, run_command, start_command }
 import ./cases/command { heading, refusal, with_tool }
+import ./settings { Limits }
 
 const two_arms = """
   piece wren: 25 g, 40 mm
@@ -58,6 +59,61 @@ test "a counterweight is listed at its mark, and counted in the check" with scen
         Check (g x mm): 500 x 10 = 20 x 170 + 10 x 80 + 5 x 160
       """)
     expect run_command("", input: input + "\nmax counterweight: 0 g").exit_code == 1
+  })
+}
+
+test "the heading gives the maker's own limits" with scenarios {
+  input = """
+    piece wren: 12 g, 40 mm
+    piece robin: 15 g, 40 mm
+    rod pine: 75 mm, 3 g
+    arm top: wren, robin
+    end margin: 8 mm
+    hole spacing: 12 mm
+    clearance: 15 mm
+    max counterweight: 2 g
+    """
+  stdout =
+    heading("30.5 g", "104 mm", Limits { end_margin: 8, hole_spacing: 12, clearance: 15 }) + """
+      1. Arm top, on level 0: use rod pine (75 mm, 3 g)
+         8 mm  drill  for wren (12 g)
+        13 mm  stick  a 0.5 g counterweight (it needs no hole)
+        40 mm  drill  BALANCE POINT, hangs from the ceiling
+        67 mm  drill  for robin (15 g)
+        Check (g x mm): 12 x 32 + 3 x 2.5 + 0.5 x 27 = 15 x 27
+
+      Cut the strings so that each level hangs clear below the one above it.
+
+      """
+  with_tool(() => {
+    expect run_command("", input: input) == CommandResult { stdout }
+  })
+}
+
+test "an untidy plan is read, and each name is spelled as on its own line" with scenarios {
+  input = "# one bird\r\nARM Top: fairy   WREN\r\nPiece Fairy  Wren :40MM,30G  # blue\r\n"
+    + "rod red gum: 12 g, 300 mm\r\n"
+  stdout = heading("42 g", "500 mm") + """
+    1. Arm Top, on level 0: use rod red gum (300 mm, 12 g)
+      10 mm  drill  for Fairy Wren (30 g)
+      50 mm  drill  BALANCE POINT, hangs from the ceiling
+      Check (g x mm): 30 x 40 = 12 x 100
+
+    Cut the strings so that each level hangs clear below the one above it.
+
+    """
+  with_tool(() => {
+    expect run_command("", input: input) == CommandResult { stdout }
+  })
+}
+
+test "a line that can't be read is reported before an earlier unknown name" with scenarios {
+  input = "piece wren: 10 g, 40 mm\narm top: wren, owl\nrod oak: 200 mm, 10 kg\n"
+  with_tool(() => {
+    expect run_command("", input: input) == refusal(
+      2,
+      "line 3: expected grams from 0.01 g to 100000 g, to two decimals at most, but found `10 kg`",
+    )
   })
 }
 

@@ -126,3 +126,61 @@ test "a leftover rod is used if that saves a counterweight below a chosen one" w
     expect run_command("", input: input) == CommandResult { stdout }
   })
 }
+
+test "a list that keeps both rules stays, though choosing its rods gives other holes"
+    with scenarios {
+  input = """
+    piece a: 31.2 g, 40 mm
+    piece b: 79.5 g, 20 mm
+    piece c: 64.4 g, 30 mm
+    piece d: 15.4 g, 60 mm
+    piece e: 74.6 g, 60 mm
+    piece f: 54.9 g, 50 mm
+    piece g: 56.9 g, 40 mm
+    rod ash: 458 mm, 24.5 g
+    rod gum: 500 mm, 19.3 g
+    rod oak: 545 mm, 16.2 g
+    rod pine: 239 mm, 5 g
+    arm top: left, right, a
+    arm left: b, c, d
+    arm right: e, f, g
+    max counterweight: 1 g
+    """
+  stdout = heading("423.375 g", "894 mm") + """
+    1. Arm left, on level 1: use rod ash (458 mm, 24.5 g)
+      115 mm  drill  for b (79.5 g)
+      227 mm  drill  BALANCE POINT, hangs from arm top
+      326 mm  drill  for c (64.4 g)
+      388 mm  drill  for d (15.4 g)
+      Check (g x mm): 79.5 x 112 = 64.4 x 99 + 15.4 x 161 + 24.5 x 2
+
+    2. Arm right, on level 1: use rod pine (239 mm, 5 g)
+       21 mm  drill  for e (74.6 g)
+      112 mm  drill  BALANCE POINT, hangs from arm top
+      122 mm  drill  for f (54.9 g)
+      221 mm  drill  for g (56.9 g)
+      Check (g x mm): 74.6 x 91 = 54.9 x 10 + 56.9 x 109 + 5 x 7.5
+
+    3. Arm top, on level 0: use rod oak (545 mm, 16.2 g)
+       10 mm  drill  for arm left (183.8 g)
+      226 mm  drill  BALANCE POINT, hangs from the ceiling
+      378 mm  drill  for arm right (191.4 g)
+      502 mm  stick  a 0.775 g counterweight (it needs no hole)
+      535 mm  drill  for a (31.2 g)
+      Check (g x mm): 183.8 x 216 = 191.4 x 152 + 31.2 x 309 + 16.2 x 46.5 + 0.775 x 276
+
+    Cut the strings so that each level hangs clear below the one above it.
+    Rods left over: gum
+
+    """
+  chosen = input
+    .replace("top:", "top on oak:")
+    .replace("left:", "left on ash:")
+    .replace("right:", "right on pine:")
+  with_tool(() => {
+    expect run_command("", input: input) == CommandResult { stdout }
+    (_, some(top)) = run_command("", input: chosen).stdout.cut_text("3. Arm top")
+      else panic("the chosen rods get a list")
+    expect top.contains("a 0.5 g counterweight")
+  })
+}

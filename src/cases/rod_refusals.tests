@@ -31,6 +31,14 @@ const low_arm_and_emu = """
 
   """
 
+test "a plan with fewer rods than arms is told how many it has of each" with scenarios {
+  input = low_arm_and_emu.replace("pine: 70 mm, 2 g", "oak: 200 mm, 6 g") + "arm top: low, emu"
+  with_tool(() => {
+    expect run_command("", input: input)
+      == refusal(1, "each arm needs a rod, but the plan has 2 arms and 1 rod")
+  })
+}
+
 test "an arm of pieces is told the least length, and a rod of that length will do" with scenarios {
   birds = wide_birds + "arm top: wren, robin\n"
   with_tool(() => {
