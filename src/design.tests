@@ -1,9 +1,9 @@
-import ./fitting { Shortage }
 import ./mobile { Hanger }
 import ./models/projects { Project }
 import ./models/seeds { second_rng }
 import ./models/typist { typed_untidily }
 import ./plan as plan_file
+import ./refusals { BlamedArm, Stuck }
 
 fn designed(text: Str) -> Arm { design(plan_file.read(text)) }
 
@@ -34,11 +34,11 @@ test "a rod that the plan names is kept for its arm" {
 test "a plan that can't be made is refused" {
   expect designed(birds + "arm top: a, b") fails NoDesign.too_few_rods(1, 0)
   closest = Stuck {
-    arm: "top",
+    arm: BlamedArm { name: "top", chosen_rod: none },
     holds_only_pieces: true,
     least_length: 70,
     longest_rod: 69,
-    shortage: :none_longer,
+    plan_has_a_longer_rod: false,
   }
 
   expect designed(birds + "rod stub: 69 mm, 2 g\narm top: a, b") fails NoDesign.no_fit(NoFit {
@@ -47,20 +47,6 @@ test "a plan that can't be made is refused" {
   })
 
   expect designed(birds + "rod stub: 70 mm, 2 g\narm top: a, b").pivot == 35
-}
-
-test "the remark about not trying every choice of rods comes last" {
-  closest = Stuck {
-    arm: "top",
-    holds_only_pieces: each(true, false),
-    least_length: 70,
-    longest_rod: 69,
-    shortage: each(Shortage.chosen("oak"), Shortage.taken, Shortage.none_longer),
-  }
-
-  plain = NoDesign.no_fit(NoFit { closest, tried_every_rod: true }).explain()
-  expect NoDesign.no_fit(NoFit { closest, tried_every_rod: false }).explain()
-    == plain + " (it would have taken too long to try every choice of rods)"
 }
 
 // The holes of the first thing that hangs from an arm.

@@ -6,40 +6,10 @@
 // late one.
 import ./drilling { Style }
 import ./effort { OutOfEffort }
-import ./mobile { Rod }
 import ./plan { Plan }
+import ./refusals { BlamedArm, NoDesign, NoFit, Stuck }
 import ./row { Load }
-import ./rules
 import ./workshop { Drilled, Job, TooHard, Workshop, is_job_for, is_up_to_date }
-
-// An arm that none of the rods that were left for it would suit. Unless it holds only pieces, its
-// `least_length` depends on how the arms below it were made in this try.
-pub data Stuck {
-  arm: Text,
-  holds_only_pieces: Bool,
-  least_length: Int,
-  longest_rod: Int,
-  shortage: Shortage,
-}
-
-pub spec fn Stuck.gives_no_false_minimum(self, plan: Plan) -> Bool {
-  if @holds_only_pieces {
-    any planned in plan.arms {
-      planned.name == @arm and rules.need_at_least(planned.parts, @least_length, plan)
-    }
-  }
-}
-
-// Why an arm had no longer rod to try.
-pub type Shortage =
-  | chosen(rod: Text)  // the plan chose this one for it
-  | taken              // the longer ones went to other arms
-  | none_longer        // the plan has no longer one
-
-pub data NoFit { closest: Stuck, tried_every_rod: Bool }
-
-// The search got no further than this arm, and couldn't tell whether it can be made.
-pub data GaveUp { arm: Text, chosen_rod: Text? }
 
 type Search {
   rods: List<Size>? = none,  // If these are given, just that many arms are fitted, on them.
@@ -60,7 +30,7 @@ pub fn steps_to_fit(plan: Plan) -> Int { 1_500_000_000 + 30_000_000 * plan.arms.
 pub fn fit(edit shop: Workshop) -> List<Drilled> {
   claim shop.plan == old shop.plan
   claim if succeeds { is_up_to_date(shop.plan, result) }
-  claim if fails NoFit(no_fit) { no_fit.closest.gives_no_false_minimum(shop.plan) }
+  claim if fails NoDesign.no_fit(no_fit) { no_fit.closest.gives_no_false_minimum(shop.plan) }
 
   var search = Search {}
   fits = search.run(edit shop) catch OutOfEffort {} {
@@ -69,7 +39,7 @@ pub fn fit(edit shop: Workshop) -> List<Drilled> {
       search.refuse(shop.plan, has_effort_left: false)
     }
 
-    give_up(shop.plan, arm)
+    fail NoDesign.gave_up(BlamedArm(shop.plan, arm))
   }
 
   if not fits { search.refuse(shop.plan, has_effort_left: true) }
@@ -104,13 +74,9 @@ fn Search.run(edit self, edit shop: Workshop) -> Bool {
 
 fn Search.refuse(self, plan: Plan, has_effort_left: Bool) -> never {
   (arm, closest) = @closest else panic("a search only turns back at an arm that's stuck")
-  if @unsettled.has(arm) { give_up(plan, arm) }
-  fail NoFit { closest, tried_every_rod: has_effort_left and @unsettled.is_empty() }
-}
-
-fn give_up(plan: Plan, arm: Int) -> never {
-  planned = plan.arms[arm]
-  fail GaveUp { arm: planned.name, chosen_rod: planned.rod.map(rod => plan.rods[rod].name) }
+  if @unsettled.has(arm) { fail NoDesign.gave_up(BlamedArm(plan, arm)) }
+  tried_every_rod = has_effort_left and @unsettled.is_empty()
+  fail NoDesign.no_fit(NoFit { closest, tried_every_rod })
 }
 
 // Drills the arms that remain. If it can't, it leaves `done` as it was.
@@ -168,11 +134,11 @@ fn Search.note_stuck(edit self, shop: Workshop, job: Job, rods: [Size]) {
   proof workshop.pieces_need_least_length(job, shop.plan, arm, @done)
   longest = shop.plan.rods[rods[rods.size - 1]]
   stuck = Stuck {
-    arm: shop.plan.arms[arm].name,
+    arm: BlamedArm(shop.plan, arm),
     holds_only_pieces: shop.plan.arms[arm].holds_only_pieces(),
     least_length: job.row.least_length(),
     longest_rod: longest.length,
-    shortage: shortage(shop.plan, arm, longest),
+    plan_has_a_longer_rod: shop.longest_rod().length > longest.length,
   }
 
   if @closest is some((furthest, earlier))
@@ -181,15 +147,4 @@ fn Search.note_stuck(edit self, shop: Workshop, job: Job, rods: [Size]) {
   }
 
   @closest = (arm, stuck)
-}
-
-fn shortage(plan: Plan, arm: Size, longest: Rod) -> Shortage {
-  if plan.arms[arm].rod is not none { return :chosen(longest.name) }
-  if plan.rods.any(rod => rod.length > longest.length) { :taken } else { :none_longer }
-}
-
-pub fn Stuck.spare_length(self) -> Int { @longest_rod - @least_length }
-
-pub fn Stuck.chosen_rod(self) -> Text? {
-  if @shortage is :chosen(rod) { rod } else { none }
 }

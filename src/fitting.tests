@@ -12,14 +12,14 @@ fn fit_within(steps_left: Int, text: Str) {
 test "a search that runs out of effort names the arm that it was on" {
   text = "piece a: 9 g, 40 mm\npiece b: 7 g, 40 mm\nrod r: 300 mm, 5 g\narm top: a, b"
   fit_within(1_000_000, text)
-  expect fit_within(200, text) fails GaveUp { arm: "top", chosen_rod: none }
+  expect fit_within(200, text) fails NoDesign.gave_up(BlamedArm { name: "top", chosen_rod: none })
 }
 
 test "a search that's stuck says whether it tried every rod" {
   var text = "piece a: 9 g, 40 mm\npiece emu: 9 g, 900 mm\narm low: a\narm top: low, emu\n"
   for n in 0..50 { text.add("rod r{n}: {100 + 2 * n} mm, 10 g\n") }
-  expect fit_within(100_000_000, text) fails NoFit { tried_every_rod: true, .. }
-  expect fit_within(20_000, text) fails NoFit { tried_every_rod: false, .. }
+  expect fit_within(100_000_000, text) fails NoDesign.no_fit(all) and all.tried_every_rod
+  expect fit_within(20_000, text) fails NoDesign.no_fit(hurried) and not hurried.tried_every_rod
 }
 
 fn fits_within(steps_left: Int, text: Str) -> Bool {
@@ -38,7 +38,8 @@ test "whatever was made on the way, the refusal names the arm that the search co
   for seed in 0..500 {
     lower = typed(Project(seed, :real))
     if not fits_within(200_000, lower) { continue }
-    expect fit_within(500_000, lower + rest) fails GaveUp { arm: "row", chosen_rod: some("pole") }
+    expect fit_within(500_000, lower + rest) fails NoDesign.gave_up(arm)
+      and arm == BlamedArm { name: "row", chosen_rod: "pole" }
     made += 1
   }
 
@@ -53,7 +54,7 @@ test "a rod that was passed over is never counted as one that doesn't suit" {
     for steps_left in [3_000, 10_000, 30_000, 100_000] {
       fit_within(steps_left, text) catch e {
         match e {
-          NoFit(no_fit) => {
+          :no_fit(no_fit) => {
             expect not no_fit.tried_every_rod
             unsure += 1
           }

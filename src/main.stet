@@ -4,9 +4,10 @@
 import cli
 import io
 import system
-import ./design { NoDesign }
+import ./design
 import ./entries { Mistake }
 import ./plan
+import ./refusals { NoDesign }
 import ./rules
 import ./sheet
 import ./strings { NoStrings }

@@ -87,6 +87,10 @@ pub fn Workshop.forget_hurried_tries(edit self) {
 
 pub fn Workshop.has_met_a_hard_rod(self) -> Bool { not @too_hard.is_empty() }
 
+pub fn Workshop.longest_rod(self) -> read Rod {
+  @plan.rods[@shortest_first[@shortest_first.size - 1]]
+}
+
 // The rods that an arm could take, shortest first, and only one of any that are alike.
 pub fn Workshop.rods_for(edit self, arm: Size, done: [Drilled]) -> List<Size> {
   if @plan.arms[arm].rod is some(reserved) { return [reserved] }

@@ -1,5 +1,4 @@
 // Checks that a plan which can be made gets a list.
-import ../design { NoDesign }
 import ../drilling { Style }
 import ../effort { Effort }
 import ../main { drilling_list }
@@ -9,6 +8,7 @@ import ../models/seeds { second_rng }
 import ../models/small_rods { SmallRod }
 import ../models/typist { typed, typed_untidily }
 import ../models/ways { can_be_made }
+import ../refusals { NoDesign }
 import ../row { Load, Row }
 import ./answers { list_for }
 

@@ -1,10 +1,10 @@
 // Compares each list's strings with those of the slow model.
-import ../design { NoDesign }
 import ../main { drilling_list }
 import ../models/projects { Project }
 import ../models/seeds { second_rng }
 import ../models/stringer { Stringer }
 import ../models/typist { typed }
+import ../refusals { NoDesign }
 import ../strings { NoStrings }
 
 test "the strings are listed or refused as the model says, and change nothing else" {

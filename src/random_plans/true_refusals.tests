@@ -1,11 +1,11 @@
 // Checks that what a refusal says is true of the plan.
-import ../design { NoDesign }
 import ../entries { Mistake }
 import ../main { drilling_list }
 import ../models/projects { Project }
 import ../models/seeds { second_rng }
 import ../models/typist { typed, typed_untidily }
 import ../models/ways { has_room_on }
+import ../refusals { NoDesign }
 
 // A refusal for want of length: "found no rod for arm `ARM`: LEAD LENGTH mm to turn, and RODS".
 data Shortfall { arm: Text, lead: Text, length: Int, rods: Text }
