@@ -11,8 +11,9 @@ import ./refusals { BlamedArm, NoDesign, NoFit, Stuck }
 import ./row { Load }
 import ./workshop { Drilled, Job, TooHard, Workshop, is_job_for, is_up_to_date }
 
+// Fits one arm for each item of `chosen_rods`. Where that's none, it may take any free rod.
 type Search {
-  rods: List<Size>? = none,  // If these are given, just that many arms are fitted, on them.
+  chosen_rods: List<Size?>,
   done: List<Drilled> = [],
   has_skipped_a_detour: Bool = false,
   closest: (Int, Stuck)? = none,  // The furthest arm that the search has been stuck on.
@@ -32,7 +33,7 @@ pub fn fit(edit shop: Workshop) -> List<Drilled> {
   claim if succeeds { is_up_to_date(shop.plan, result) }
   claim if fails NoDesign.no_fit(no_fit) { no_fit.closest.gives_no_false_minimum(shop.plan) }
 
-  var search = Search {}
+  var search = Search { chosen_rods: shop.plan.arms.map(arm => arm.rod) }
   fits = search.run(edit shop) catch OutOfEffort {} {
     arm = search.done.size
     if search.closest is some((furthest, _)) and furthest >= arm {
@@ -52,7 +53,7 @@ pub fn fit_on(edit shop: Workshop, rods: [Size]) -> List<Drilled>? {
   claim shop.plan == old shop.plan
   claim if succeeds and result is some(done) { is_up_to_date(shop.plan, done) }
 
-  var search = Search { rods }
+  var search = Search { chosen_rods: rods.map(rod => some(rod)) }
   if search.run(edit shop) { search.done } else { none }
 }
 
@@ -89,10 +90,10 @@ fn Search.finish(edit self, edit shop: Workshop, detours: Int) -> Bool {
   }
 
   arm = @done.size
-  if arm == (@rods?.size else shop.plan.arms.size) { return true }
+  if arm == @chosen_rods.size { return true }
 
   job = shop.prepare(arm, @done)
-  rods: List<Size> = if @rods is some(given) { [given[arm]] } else { shop.rods_for(arm, @done) }
+  rods: List<Size> = if @chosen_rods[arm] is some(rod) { [rod] } else { shop.free_rods(@done) }
   var tried = List<Load>()
   for rod in rods {
     first_on_rod = tried.size

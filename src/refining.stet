@@ -40,7 +40,7 @@ fn with_better_rod(edit shop: Workshop, done: [Drilled], arm: Size) -> List<Dril
   claim if succeeds and result is some(after) { is_up_to_date(shop.plan, after) }
 
   if shop.plan.arms[arm].rod is not none { return none }
-  var rods = shop.rods_for(arm, done)
+  var rods = shop.free_rods(done)
   for other in 0..arm {
     if shop.plan.arms[other].rod is none { rods.push(done[other].rod) }
   }

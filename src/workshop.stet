@@ -91,9 +91,13 @@ pub fn Workshop.longest_rod(self) -> read Rod {
   @plan.rods[@shortest_first[@shortest_first.size - 1]]
 }
 
-// The rods that an arm could take, shortest first, and only one of any that are alike.
+// The rods that the plan lets an arm take.
 pub fn Workshop.rods_for(edit self, arm: Size, done: [Drilled]) -> List<Size> {
-  if @plan.arms[arm].rod is some(reserved) { return [reserved] }
+  if @plan.arms[arm].rod is some(reserved) { [reserved] } else { @free_rods(done) }
+}
+
+// The rods that are neither used nor reserved, shortest first, and only one of any that are alike.
+pub fn Workshop.free_rods(edit self, done: [Drilled]) -> List<Size> {
   @effort.spend(4 * @plan.rods.size)
   var is_taken = List.filled(@plan.rods.size, false)
   for other in done { is_taken[other.rod] = true }
