@@ -153,16 +153,10 @@ fn attempt(lever: Lever, window: Window, steps: Int, edit effort: Effort) -> Att
     if succeeds and lever.is_solved_in(window, pivot, marks) { result is not :nothing }
   }
 
-  allowed = min(steps, effort.steps_left)
-  var allowance = Effort { steps_left: allowed }
-  outcome: Attempt = {
-    if lever.solve(window, edit allowance) is some(drilling) { :found(drilling) } else { :nothing }
-  } catch OutOfEffort {} {
-    :unfinished
-  }
-
-  effort.spend(allowed - allowance.steps_left)
-  outcome
+  effort.lend(steps, (edit allowance) => {
+    found = lever.solve(window, edit allowance) catch OutOfEffort {} { return :unfinished }
+    if found is some(drilling) { :found(drilling) } else { :nothing }
+  })
 }
 
 // Each hole may be up to `play` from where the style wants it.

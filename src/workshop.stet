@@ -148,15 +148,18 @@ pub fn Workshop.drill(edit self, job: Job, rod: Size, style: Style) -> Drilled? 
   @effort.spend(job.loads.sum(load => 50 + job.loads.size + load.sweeps.size))
   key = (job.row, rod, style)
   if not @known.has(key) and not @too_hard.has(key) {
-    allowed = @steps_for_a_rod()
-    var allowance = Effort { steps_left: allowed }
-    {
-      @known[key] = drilling.drill(job.row, @plan.rods[rod], style, edit allowance)
-    } catch OutOfEffort {} {
-      @too_hard[key] = allowed
-    }
-
-    @effort.spend(allowed - allowance.steps_left)
+    steps = @steps_for_a_rod()
+    @effort.lend(steps, (edit allowance) => {
+      @known[key] = drilling.drill(
+        job.row,
+        @plan.rods[rod],
+        style,
+        edit allowance,
+      ) catch OutOfEffort {} {
+        @too_hard[key] = steps
+        return
+      }
+    })
   }
 
   settled = @known.get(key) else fail TooHard {}
