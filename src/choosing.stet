@@ -1,17 +1,11 @@
 // Compares a mobile with those that the maker would get by choosing every rod with `on`. It only
 // gives way to one that's better.
+import ./budget { Pass }
 import ./effort { OutOfEffort }
 import ./fitting
 import ./plan { Plan }
 import ./refining { counterweights }
 import ./workshop { Drilled, Workshop, is_up_to_date }
-
-// This limit on the work doesn't apply to a plan that's compared in full.
-const steps_for_each_pass = 250_000_000
-
-fn is_compared_in_full(shop: Workshop) -> Bool {
-  shop.plan.arms.size <= 4 and shop.plan.rods.size <= 6 and not shop.has_met_a_hard_rod()
-}
 
 fn chooses_every_rod(plan: Plan) -> Bool { plan.arms.all(arm => arm.rod is not none) }
 
@@ -22,7 +16,7 @@ pub fn search_again(edit shop: Workshop) -> List<Drilled>? {
   claim if result is some(made) { is_up_to_date(shop.plan, made) }
 
   shop.forget_hurried_tries()
-  if chooses_every_rod(shop.plan) or not is_compared_in_full(shop) { return none }
+  if chooses_every_rod(shop.plan) or not shop.is_compared_in_full() { return none }
   first_within(edit shop, shop.plan.arms.size, []) catch OutOfEffort {} { none }
 }
 
@@ -34,10 +28,10 @@ pub fn improve(edit shop: Workshop, edit done: List<Drilled>) {
   if chooses_every_rod(shop.plan) { return }
 
   shop.forget_hurried_tries()
-  shop.renew_effort(steps_for_each_pass)
+  shop.renew_effort(Pass.try_all_choices.steps)
   save_counterweights(edit shop, edit done) catch OutOfEffort {} {}
 
-  shop.renew_effort(steps_for_each_pass)
+  shop.renew_effort(Pass.shorten_rods.steps)
   shorten_rods(edit shop, edit done) catch OutOfEffort {} {}
 }
 
@@ -117,12 +111,12 @@ fn make_on(edit shop: Workshop, rods: [Size]) -> List<Drilled>? {
   claim if succeeds and result is some(made) { is_up_to_date(shop.plan, made) }
 
   var done = try fit_on(edit shop, rods)
-  if is_compared_in_full(shop) { shop.renew_effort(refining.steps_for_each_pass) }
+  shop.renew_effort_if_compared_in_full(:spread_out)
   refining.spread_out(edit shop, edit done)
   done
 }
 
 fn fit_on(edit shop: Workshop, rods: [Size]) -> List<Drilled>? {
-  if is_compared_in_full(shop) { shop.renew_effort(fitting.steps_to_fit(shop.plan)) }
+  shop.renew_effort_if_compared_in_full(:fit)
   fitting.fit_on(edit shop, rods)
 }

@@ -1,4 +1,3 @@
-import ./effort { Effort }
 import ./models/choices { full_choices, shorter_choices }
 import ./models/list_reader { counterweights_on }
 import ./models/projects { Project }
@@ -11,9 +10,7 @@ fn fitted(edit shop: Workshop) -> List<Drilled>? {
   fitting.fit(edit shop) catch _ { return none }
 }
 
-fn full_workshop(wanted: Plan) -> Workshop {
-  Workshop(wanted, Effort { steps_left: fitting.steps_to_fit(wanted) })
-}
+fn full_workshop(wanted: Plan) -> Workshop { Workshop(wanted, budget.steps_to_fit(wanted)) }
 
 fn written(wanted: Plan, done: [Drilled]) -> Text {
   sheet.write(wanted, workshop.assemble(wanted, wanted.arms.size - 1, done), none)
@@ -70,7 +67,7 @@ test "a small plan that can be made is found again, wherever the first search's 
     var unhurried = full_workshop(wanted)
     can_be_made = fitted(edit unhurried) is not none
     for steps_left in [3_000, 30_000] {
-      var shop = Workshop(wanted, Effort { steps_left })
+      var shop = Workshop(wanted, steps_left)
       if fitted(edit shop) is not none { continue }
       expect (search_again(edit shop) is not none) == can_be_made
       if can_be_made { found += 1 }

@@ -1,7 +1,7 @@
 // Turns a plan into a finished mobile. The search proposes one, and the checks decide.
+import ./budget
 import ./checks
 import ./choosing
-import ./effort { Effort }
 import ./fitting
 import ./mobile { Arm }
 import ./plan { Plan }
@@ -21,7 +21,7 @@ pub fn design(plan: Plan) -> Arm {
 
   if plan.rods.size < plan.arms.size { fail NoDesign.too_few_rods(plan.arms.size, plan.rods.size) }
 
-  var shop = Workshop(plan, Effort { steps_left: fitting.steps_to_fit(plan) })
+  var shop = Workshop(plan, budget.steps_to_fit(plan))
   var done = first_mobile(edit shop)
   choosing.improve(edit shop, edit done)
 

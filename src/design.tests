@@ -251,7 +251,7 @@ test "a rod that might only just balance doesn't stop a longer one from being tr
 
 fn refusal_within(steps_left: Int, text: Str) -> Text? {
   wanted = plan_file.read(text)
-  var shop = Workshop(wanted, Effort { steps_left })
+  var shop = Workshop(wanted, steps_left)
   _ = first_mobile(edit shop) catch reason { return reason.explain() }
   none
 }

@@ -1,5 +1,6 @@
 // Chooses among the drillings that balance a rod, by searching ever wider windows around the marks
 // that would be best.
+import ./budget { steps_for_a_window }
 import ./effort { Effort, OutOfEffort }
 import ./lever { Drilling, Lever, Span, Window, has_exact }
 import ./measures { Weight }
@@ -11,9 +12,6 @@ pub type Style =
   | tight     // the holes close together, so that the lower levels take little room
   | centered  // the pivot in the middle, so that the rod itself takes little room
   | spread    // the holes out at the ends, which looks best
-
-// A narrow window only improves an answer, so one that takes longer than this is passed over.
-const steps_for_a_window = 500_000
 
 // A counterweight is a multiple of the first of these, in milligrams, that can be made to balance.
 // Coarse ones are easier to weigh out. But half of an odd length, times a weight that ends in an

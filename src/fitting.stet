@@ -24,9 +24,6 @@ spec fn Search.has_no_false_minimum(self, plan: Plan) -> Bool {
   if @closest is some((_, stuck)) { stuck.gives_no_false_minimum(plan) }
 }
 
-// A billion steps are a second or two of work.
-pub fn steps_to_fit(plan: Plan) -> Int { 1_500_000_000 + 30_000_000 * plan.arms.size }
-
 // The plan has to have a rod for each arm.
 pub fn fit(edit shop: Workshop) -> List<Drilled> {
   claim shop.plan == old shop.plan

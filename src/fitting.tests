@@ -1,11 +1,10 @@
-import ./effort { Effort }
 import ./models/projects { Project, top_arm }
 import ./models/typist { typed }
 import ./plan
 
 fn fit_within(steps_left: Int, text: Str) {
   wanted = plan.read(text)
-  var shop = Workshop(wanted, Effort { steps_left })
+  var shop = Workshop(wanted, steps_left)
   _ = fit(edit shop)
 }
 

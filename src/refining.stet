@@ -1,19 +1,18 @@
 // Improves a mobile that already fits. Each change is kept only if every arm above it still fits.
+import ./budget { Pass }
 import ./drilling { Style }
 import ./effort { OutOfEffort }
 import ./workshop { Drilled, TooHard, Workshop, is_job_for, is_up_to_date, is_well_drilled }
-
-pub const steps_for_each_pass = 750_000_000
 
 // The mobile is sound after every change, so running out of effort only ends the improvements.
 pub fn refine(edit shop: Workshop, edit done: List<Drilled>) {
   proved require is_up_to_date(shop.plan, done)
   claim shop.plan == old shop.plan and is_up_to_date(shop.plan, done)
 
-  shop.renew_effort(steps_for_each_pass)
+  shop.renew_effort(Pass.swap_rods.steps)
   shed_counterweights(edit shop, edit done) catch OutOfEffort {} {}
 
-  shop.renew_effort(steps_for_each_pass)
+  shop.renew_effort(Pass.spread_out.steps)
   spread_out(edit shop, edit done) catch OutOfEffort {} {}
 }
 

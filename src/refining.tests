@@ -1,5 +1,4 @@
 import random
-import ./effort { Effort }
 import ./fitting
 import ./plan { Plan }
 
@@ -19,9 +18,9 @@ fn crowded_plan(seed: Int) -> Plan {
 
 // Returns none if the plan is refused. Fitting and shedding each get this many steps.
 fn counterweights_within(steps_left: Int, wanted: Plan) -> Int? {
-  var shop = Workshop(wanted, Effort { steps_left })
+  var shop = Workshop(wanted, steps_left)
   var done = fitting.fit(edit shop) catch _ { return none }
-  shop = Workshop(wanted, Effort { steps_left })
+  shop = Workshop(wanted, steps_left)
   shed_counterweights(edit shop, edit done) catch OutOfEffort {} {}
   counterweights(done)
 }

@@ -1,6 +1,7 @@
 // Drills one arm of a plan at a time, given the arms below it.
 part proofs/workshop
 
+import ./budget { Stage }
 import ./drilling { Style }
 import ./effort { Effort, OutOfEffort }
 import ./lever { Drilling, has_exact, is_exact }
@@ -46,7 +47,7 @@ pub data TooHard {}
 pub type Workshop {
   pub readonly plan: read Plan,
   pub effort: Effort,
-  budget: Int,  // The steps that `effort` began with.
+  whole_budget: Int,  // The steps that `effort` began with.
   shortest_first: List<Size>,
   // A search that turns back meets the same row on the same rod many times.
   known: Map<(Row, Size, Style), Drilling?> = Map(),
@@ -58,34 +59,35 @@ pub type Workshop {
     }
   }
 
-pub fn Workshop.new(plan: Plan, effort: Effort) -> Workshop {
+// `steps` is the budget for the first search.
+pub fn Workshop.new(plan: Plan, steps: Int) -> Workshop {
   shortest_first = List<Size>
     .filled_by(plan.rods.size, rod => rod)
     .sorted_by(rod => (plan.rods[rod].length, plan.rods[rod].weight))
-  Workshop { plan, effort, budget: effort.steps_left, shortest_first }
+  Workshop { plan, effort: Effort { steps_left: steps }, whole_budget: steps, shortest_first }
 }
 
 pub fn Workshop.renew_effort(edit self, steps: Int) {
   @effort = Effort { steps_left: steps }
-  @budget = steps
+  @whole_budget = steps
 }
 
-// A rod that only just suits an arm can take thousands of times as long as a slightly longer one.
-// So the last third of the budget is kept for quick tries, of which it allows at least twenty.
-fn Workshop.steps_for_a_rod(self) -> Int {
-  reserve = @budget / 3
-  max(@effort.steps_left - reserve, min(reserve / 20, @effort.steps_left))
+pub fn Workshop.is_compared_in_full(self) -> Bool {
+  budget.is_compared_in_full(@plan, @has_met_a_hard_rod())
 }
 
-// The first rod that's tried for a plan gets at least this many steps.
-const steps_for_a_full_try = 1_000_000_000
+pub fn Workshop.renew_effort_if_compared_in_full(edit self, stage: Stage) {
+  if budget.steps_for_a_choice(stage, @plan, @has_met_a_hard_rod()) is some(steps) {
+    @renew_effort(steps)
+  }
+}
 
 // A rod may have been passed over just because the effort was running low.
 pub fn Workshop.forget_hurried_tries(edit self) {
-  @too_hard.retain((_, steps) => steps >= steps_for_a_full_try)
+  @too_hard.retain((_, steps) => steps >= budget.steps_for_a_full_try)
 }
 
-pub fn Workshop.has_met_a_hard_rod(self) -> Bool { not @too_hard.is_empty() }
+fn Workshop.has_met_a_hard_rod(self) -> Bool { not @too_hard.is_empty() }
 
 pub fn Workshop.longest_rod(self) -> read Rod {
   @plan.rods[@shortest_first[@shortest_first.size - 1]]
@@ -148,7 +150,7 @@ pub fn Workshop.drill(edit self, job: Job, rod: Size, style: Style) -> Drilled? 
   @effort.spend(job.loads.sum(load => 50 + job.loads.size + load.sweeps.size))
   key = (job.row, rod, style)
   if not @known.has(key) and not @too_hard.has(key) {
-    steps = @steps_for_a_rod()
+    steps = budget.steps_for_a_rod(@whole_budget, @effort.steps_left)
     @effort.lend(steps, (edit allowance) => {
       @known[key] = drilling.drill(
         job.row,
