@@ -1,3 +1,4 @@
+import ./helpers/workshops { try_to_fit, unhurried, with_steps }
 import ./models/choices { full_choices, shorter_choices }
 import ./models/list_reader { counterweights_on }
 import ./models/projects { Project }
@@ -6,12 +7,6 @@ import ./models/typist { typed }
 import ./plan as plan_file
 import ./sheet
 
-fn fitted(edit shop: Workshop) -> List<Drilled>? {
-  fitting.fit(edit shop) catch _ { return none }
-}
-
-fn full_workshop(wanted: Plan) -> Workshop { Workshop(wanted, budget.steps_to_fit(wanted)) }
-
 fn written(wanted: Plan, done: [Drilled]) -> Text {
   sheet.write(wanted, workshop.assemble(wanted, wanted.arms.size - 1, done), none)
 }
@@ -19,12 +14,13 @@ fn written(wanted: Plan, done: [Drilled]) -> Text {
 // The project's list before it's compared with any others, and after.
 fn before_and_after(project: Project) -> (Text, Text)? {
   wanted = plan_file.read(typed(project))
-  var shop = full_workshop(wanted)
-  var done = try fitted(edit shop)
-  refining.refine(edit shop, edit done)
-  before = written(wanted, done)
-  improve(edit shop, edit done)
-  (before, written(wanted, done))
+  unhurried(wanted, (edit shop) => {
+    var done = try_to_fit(edit shop) else return none
+    refining.refine(edit shop, edit done)
+    before = written(wanted, done)
+    improve(edit shop, edit done)
+    (before, written(wanted, done))
+  })
 }
 
 test "a list only changes if it had too many counterweights, or a rod that was too long" {
@@ -64,13 +60,13 @@ test "a small plan that can be made is found again, wherever the first search's 
   for seed in 0..300 {
     wanted = plan_file.read(typed(Project(seed, :real)))
     if chooses_every_rod(wanted) { continue }  // Its one choice shares its effort with no other.
-    var unhurried = full_workshop(wanted)
-    can_be_made = fitted(edit unhurried) is not none
+    can_be_made = unhurried(wanted, try_to_fit) is not none
     for steps_left in [3_000, 30_000] {
-      var shop = Workshop(wanted, steps_left)
-      if fitted(edit shop) is not none { continue }
-      expect (search_again(edit shop) is not none) == can_be_made
-      if can_be_made { found += 1 }
+      with_steps(steps_left, wanted, (edit shop) => {
+        if try_to_fit(edit shop) is not none { return }
+        expect (search_again(edit shop) is not none) == can_be_made
+        if can_be_made { found += 1 }
+      })
     }
   }
 

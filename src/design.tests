@@ -1,3 +1,4 @@
+import ./helpers/workshops { with_steps }
 import ./mobile { Hanger }
 import ./models/projects { Project }
 import ./models/seeds { second_rng }
@@ -249,10 +250,8 @@ test "a rod that might only just balance doesn't stop a longer one from being tr
   expect top.rod.name == "long"
 }
 
-fn refusal_within(steps_left: Int, text: Str) -> Text? {
-  wanted = plan_file.read(text)
-  var shop = Workshop(wanted, steps_left)
-  _ = first_mobile(edit shop) catch reason { return reason.explain() }
+fn refusal_within(steps: Int, wanted: Plan) -> Text? {
+  _ = with_steps(steps, wanted, first_mobile) catch reason { return reason.explain() }
   none
 }
 
@@ -264,7 +263,8 @@ test "every refusal names the rod that was chosen for its arm, and no other" {
     project.stock_up(7, :real, edit rng)  // With fewer, a search that gave up would start again.
     project.choose_rods(edit rng)
     for steps_left in [3_000, 100_000, 3_000_000] {
-      message = refusal_within(steps_left, typed_untidily(project, edit rng)) else continue
+      wanted = plan_file.read(typed_untidily(project, edit rng))
+      message = refusal_within(steps_left, wanted) else continue
       [lead, arm, ..] = message.split('`').list() else panic("a refusal names an arm")
       if project.chosen_rods.get(arm) is some(rod) {
         expect message.contains("rod `{rod}`, which you chose for it")

@@ -1,5 +1,5 @@
 import random
-import ./fitting
+import ./helpers/workshops { try_to_fit, with_steps }
 import ./plan { Plan }
 
 // A row of nearly equal birds, and rods for it. Some rods take far more work than others.
@@ -18,10 +18,12 @@ fn crowded_plan(seed: Int) -> Plan {
 
 // Returns none if the plan is refused. Fitting and shedding each get this many steps.
 fn counterweights_within(steps_left: Int, wanted: Plan) -> Int? {
-  var shop = Workshop(wanted, steps_left)
-  var done = fitting.fit(edit shop) catch _ { return none }
-  shop = Workshop(wanted, steps_left)
-  shed_counterweights(edit shop, edit done) catch OutOfEffort {} {}
+  var done = try with_steps(steps_left, wanted, try_to_fit)
+  with_steps(
+    steps_left,
+    wanted,
+    (edit shop) => shed_counterweights(edit shop, edit done),
+  ) catch OutOfEffort {} {}
   counterweights(done)
 }
 

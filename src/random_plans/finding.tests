@@ -1,6 +1,7 @@
 // Checks that a plan which can be made gets a list.
 import ../drilling { Style }
 import ../effort { Effort }
+import ../helpers/answers { list_for }
 import ../main { drilling_list }
 import ../models/projects { Project }
 import ../models/proofreader { check_list }
@@ -10,7 +11,6 @@ import ../models/typist { typed, typed_untidily }
 import ../models/ways { can_be_made }
 import ../refusals { NoDesign }
 import ../row { Load, Row }
-import ./answers { list_for }
 
 test "a toy is only refused if no choice of rods and holes would make it" {
   set_time_limit(120s)

@@ -1,8 +1,8 @@
 // Builds each mobile from its printed list, to see that it keeps the rules.
+import ../helpers/answers { list_for }
 import ../models/maker { helped_rods }
 import ../models/projects { Project }
 import ../models/proofreader { check_list }
-import ./answers { list_for }
 
 test "a mobile that's built from the printed list keeps every rule" {
   set_time_limit(120s)

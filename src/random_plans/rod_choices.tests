@@ -1,9 +1,9 @@
 // Compares each list with those that other choices of rods get.
+import ../helpers/answers { list_for }
 import ../models/choices { full_choices, shorter_choices }
 import ../models/list_reader { counterweights_on }
 import ../models/projects { Kind, Project }
 import ../models/seeds { second_rng }
-import ./answers { list_for }
 
 // It has up to four arms, and about one in three has some of its rods chosen.
 fn project_with_six_rods(seed: Int, kind: Kind) -> Project {
