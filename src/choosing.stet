@@ -1,13 +1,10 @@
 // Compares a mobile with those that the maker would get by choosing every rod with `on`. It only
 // gives way to one that's better.
-import ./budget { Pass }
 import ./effort { OutOfEffort }
 import ./fitting
 import ./plan { Plan }
-import ./refining { counterweights }
-import ./workshop { Drilled, Workshop, is_up_to_date }
-
-fn chooses_every_rod(plan: Plan) -> Bool { plan.arms.all(arm => arm.rod is not none) }
+import ./refining
+import ./workshop { Drilled, Workshop, counterweights, is_up_to_date }
 
 // The first search shares its effort among all the choices of rods, so it can run out though no one
 // rod is too hard. This gives each of a small plan's choices its own.
@@ -16,26 +13,12 @@ pub fn search_again(edit shop: Workshop) -> List<Drilled>? {
   claim if result is some(made) { is_up_to_date(shop.plan, made) }
 
   shop.forget_hurried_tries()
-  if chooses_every_rod(shop.plan) or not shop.is_compared_in_full() { return none }
+  if shop.plan.chooses_every_rod() or not shop.is_compared_in_full() { return none }
   first_within(edit shop, shop.plan.arms.size, []) catch OutOfEffort {} { none }
 }
 
-pub fn improve(edit shop: Workshop, edit done: List<Drilled>) {
-  proved require is_up_to_date(shop.plan, done)
-  claim is_up_to_date(old shop.plan, done)
-  claim counterweights(done) <= counterweights(old done)
-
-  if chooses_every_rod(shop.plan) { return }
-
-  shop.forget_hurried_tries()
-  shop.renew_effort(Pass.try_all_choices.steps)
-  save_counterweights(edit shop, edit done) catch OutOfEffort {} {}
-
-  shop.renew_effort(Pass.shorten_rods.steps)
-  shorten_rods(edit shop, edit done) catch OutOfEffort {} {}
-}
-
-fn save_counterweights(edit shop: Workshop, edit done: List<Drilled>) {
+// Looks through the choices for one with fewer counterweights, again and again until none has.
+pub fn try_all_choices(edit shop: Workshop, edit done: List<Drilled>) {
   proved require is_up_to_date(shop.plan, done)
   claim shop.plan == old shop.plan and is_up_to_date(shop.plan, done)
   claim counterweights(done) <= counterweights(old done)
@@ -51,11 +34,11 @@ fn first_within(edit shop: Workshop, allowed: Int, rods: [Size]) -> List<Drilled
   }
 
   if rods.size == shop.plan.arms.size {
-    made = try make_on(edit shop, rods)
+    made = try make_choice(edit shop, rods)
     return if counterweights(made) <= allowed { made } else { none }
   }
 
-  started = try fit_on(edit shop, rods)
+  started = try fit_choice(edit shop, rods)
   if sure_counterweights(shop.plan, started) > allowed { return none }
   for rod in shop.rods_for(rods.size, started) {
     if first_within(edit shop, allowed, rods + [rod]) is some(made) { return made }
@@ -78,7 +61,7 @@ fn sure_counterweights(plan: Plan, started: [Drilled]) -> Int {
 }
 
 // One arm's move can free a rod for another, or change what that one has to balance.
-fn shorten_rods(edit shop: Workshop, edit done: List<Drilled>) {
+pub fn shorten_rods(edit shop: Workshop, edit done: List<Drilled>) {
   proved require is_up_to_date(shop.plan, done)
   claim shop.plan == old shop.plan and is_up_to_date(shop.plan, done)
   claim counterweights(done) <= counterweights(old done)
@@ -97,7 +80,7 @@ fn with_a_shorter_rod(edit shop: Workshop, done: [Drilled]) -> List<Drilled>? {
     for rod in shop.rods_for(arm, done) {
       if shop.plan.rods[rod].length >= shop.plan.rods[drilled.rod].length { break }
       rods[arm] = rod
-      other = make_on(edit shop, rods) else continue
+      other = make_choice(edit shop, rods) else continue
       if counterweights(other) <= counterweights(done) { return other }
     }
   }
@@ -106,17 +89,17 @@ fn with_a_shorter_rod(edit shop: Workshop, done: [Drilled]) -> List<Drilled>? {
 }
 
 // Makes the mobile as it would be made if the plan chose these rods.
-fn make_on(edit shop: Workshop, rods: [Size]) -> List<Drilled>? {
+fn make_choice(edit shop: Workshop, rods: [Size]) -> List<Drilled>? {
   claim shop.plan == old shop.plan
   claim if succeeds and result is some(made) { is_up_to_date(shop.plan, made) }
 
-  var done = try fit_on(edit shop, rods)
+  var done = try fit_choice(edit shop, rods)
   shop.renew_effort_if_compared_in_full(:spread_out)
   refining.spread_out(edit shop, edit done)
   done
 }
 
-fn fit_on(edit shop: Workshop, rods: [Size]) -> List<Drilled>? {
+fn fit_choice(edit shop: Workshop, rods: [Size]) -> List<Drilled>? {
   shop.renew_effort_if_compared_in_full(:fit)
   fitting.fit_on(edit shop, rods)
 }

@@ -2,7 +2,7 @@ import ./helpers/workshops { with_steps }
 import ./mobile { Hanger }
 import ./models/projects { Project }
 import ./models/seeds { second_rng }
-import ./models/typist { typed_untidily }
+import ./models/typist { typed, typed_untidily }
 import ./plan as plan_file
 import ./refusals { BlamedArm, Stuck }
 
@@ -251,7 +251,7 @@ test "a rod that might only just balance doesn't stop a longer one from being tr
 }
 
 fn refusal_within(steps: Int, wanted: Plan) -> Text? {
-  _ = with_steps(steps, wanted, first_mobile) catch reason { return reason.explain() }
+  _ = with_steps(steps, wanted, search) catch reason { return reason.explain() }
   none
 }
 
@@ -278,4 +278,16 @@ test "every refusal names the rod that was chosen for its arm, and no other" {
 
   // Each of the three refusals came up, both with a chosen rod and without.
   expect seen.size == 6 and seen.values().all(count => count > 10)
+}
+
+test "a refusal keeps its words if the second search finds nothing" {
+  var gave_up = 0
+  for seed in 0..100 {
+    wanted = plan_file.read(typed(Project(seed, :real)))
+    message = refusal_within(3_000, wanted) else continue
+    expect with_steps(3_000, wanted, fitting.fit) fails first and first.explain() == message
+    if message.starts_with("gave up") and not wanted.chooses_every_rod() { gave_up += 1 }
+  }
+
+  expect gave_up > 10
 }

@@ -27,6 +27,8 @@ pub data Plan {
   strings: PlannedStrings? = none,  // This is none if the strings aren't to be listed.
 }
 
+pub fn Plan.chooses_every_rod(self) -> Bool { @arms.all(arm => arm.rod is not none) }
+
 pub fn read(text: Str) -> Plan {
   listed = entries.read(text)
   var names = Names.new(listed)

@@ -1,25 +1,15 @@
 // Improves a mobile that already fits. Each change is kept only if every arm above it still fits.
-import ./budget { Pass }
 import ./drilling { Style }
-import ./effort { OutOfEffort }
-import ./workshop { Drilled, TooHard, Workshop, is_job_for, is_up_to_date, is_well_drilled }
-
-// The mobile is sound after every change, so running out of effort only ends the improvements.
-pub fn refine(edit shop: Workshop, edit done: List<Drilled>) {
-  proved require is_up_to_date(shop.plan, done)
-  claim shop.plan == old shop.plan and is_up_to_date(shop.plan, done)
-
-  shop.renew_effort(Pass.swap_rods.steps)
-  shed_counterweights(edit shop, edit done) catch OutOfEffort {} {}
-
-  shop.renew_effort(Pass.spread_out.steps)
-  spread_out(edit shop, edit done) catch OutOfEffort {} {}
+import ./workshop {
+  Drilled, TooHard, Workshop, counterweights, is_job_for, is_up_to_date, is_well_drilled,
 }
 
-// Another rod may balance exactly where this one doesn't, or have a weight that lets an arm above.
-fn shed_counterweights(edit shop: Workshop, edit done: List<Drilled>) {
+// Moves one arm at a time to another rod, wherever that saves a counterweight. The rod may balance
+// exactly where the old one didn't, or have a weight that lets an arm above do so.
+pub fn swap_rods(edit shop: Workshop, edit done: List<Drilled>) {
   proved require is_up_to_date(shop.plan, done)
   claim shop.plan == old shop.plan and is_up_to_date(shop.plan, done)
+  claim counterweights(done) <= counterweights(old done)
 
   loop {
     before = counterweights(done)
@@ -36,7 +26,9 @@ fn shed_counterweights(edit shop: Workshop, edit done: List<Drilled>) {
 fn with_better_rod(edit shop: Workshop, done: [Drilled], arm: Size) -> List<Drilled>? {
   proved require is_up_to_date(shop.plan, done)
   claim shop.plan == old shop.plan
-  claim if succeeds and result is some(after) { is_up_to_date(shop.plan, after) }
+  claim if succeeds and result is some(after) {
+    is_up_to_date(shop.plan, after) and counterweights(after) < counterweights(done)
+  }
 
   if shop.plan.arms[arm].rod is not none { return none }
   var rods = shop.free_rods(done)
@@ -61,6 +53,7 @@ fn with_better_rod(edit shop: Workshop, done: [Drilled], arm: Size) -> List<Dril
 pub fn spread_out(edit shop: Workshop, edit done: List<Drilled>) {
   proved require is_up_to_date(shop.plan, done)
   claim shop.plan == old shop.plan and is_up_to_date(shop.plan, done)
+  claim counterweights(done) <= counterweights(old done)
 
   for arm in reverse 0..done.size {
     for style in [Style.spread, Style.centered] {
@@ -71,10 +64,6 @@ pub fn spread_out(edit shop: Workshop, edit done: List<Drilled>) {
       }
     }
   }
-}
-
-pub fn counterweights(done: [Drilled]) -> Int {
-  done.count(arm => arm.drilling.counterweight is not none)
 }
 
 type Change { arm: Size, rod: Size, style: Style }

@@ -1,4 +1,5 @@
 import random
+import ./effort { OutOfEffort }
 import ./helpers/workshops { try_to_fit, with_steps }
 import ./plan { Plan }
 
@@ -16,13 +17,13 @@ fn crowded_plan(seed: Int) -> Plan {
   plan.read(text + "arm top: {birds.join(", ")}")
 }
 
-// Returns none if the plan is refused. Fitting and shedding each get this many steps.
+// Returns none if the plan is refused. Fitting and swapping each get this many steps.
 fn counterweights_within(steps_left: Int, wanted: Plan) -> Int? {
   var done = try with_steps(steps_left, wanted, try_to_fit)
   with_steps(
     steps_left,
     wanted,
-    (edit shop) => shed_counterweights(edit shop, edit done),
+    (edit shop) => swap_rods(edit shop, edit done),
   ) catch OutOfEffort {} {}
   counterweights(done)
 }

@@ -15,6 +15,10 @@ import ./settings { Limits }
 // `job` is what it was drilled for.
 pub data Drilled { rod: Size, style: Style, drilling: Drilling, load: Load, job: ProofOnly<Job> }
 
+pub fn counterweights(done: [Drilled]) -> Int {
+  done.count(arm => arm.drilling.counterweight is not none)
+}
+
 // Each arm was drilled for what hangs from it now, and not for some earlier version of that.
 pub spec fn is_up_to_date(plan: Plan, done: [Drilled]) -> Bool {
   every arm, drilled in done {
