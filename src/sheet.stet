@@ -7,8 +7,8 @@ import ./rules
 import ./settings { Limits }
 import ./strings { Hanging, Lengths }
 
-// An arm and where it hangs. The top arm is on level 0.
-type Step { arm: read Arm, above: Str?, level: Int }
+// One numbered section of the list: an arm and where it hangs. The top arm is on level 0.
+type Section { arm: read Arm, above: Str?, level: Int }
 
 // One row of an arm's table. The weights are in milligrams.
 type Mark { at: Int, purpose: Purpose }
@@ -17,44 +17,44 @@ type Purpose = hole(part: read Part, weight: Int) | balance_point | counterweigh
 pub fn write(plan: Plan, top: Arm, hanging: Hanging?) -> Text {
   proved require rules.are_kept(:arm(top), plan.limits)
 
-  steps = bottom_up(top, none, 0)
+  sections = bottom_up(top, none, 0)
   proof rules.every_arm_hangs_level(top, plan.limits)
-  var sections: List<Text> = [heading(plan, top)]
-  for index, step in steps { sections.push(instructions(index + 1, step)) }
-  sections.push(stringing(top, steps, hanging) + leftovers(plan, steps))
-  sections.join("\n")
+  var paragraphs: List<Text> = [heading(plan, top)]
+  for index, section in sections { paragraphs.push(instructions(index + 1, section)) }
+  paragraphs.push(stringing(top, sections, hanging) + leftovers(plan, sections))
+  paragraphs.join("\n")
 }
 
-fn bottom_up(arm: Arm, above: Str?, level: Int) -> List<Step> {
-  // Each arm gets one step, after those that hang from it.
-  claim result.map(step => step.arm) == rules.arms_in(arm)
-  claim result.last() is some(step) and step.above == above and step.level == level
+fn bottom_up(arm: Arm, above: Str?, level: Int) -> List<Section> {
+  // Each arm gets one section, after those that hang from it.
+  claim result.map(section => section.arm) == rules.arms_in(arm)
+  claim result.last() is some(section) and section.above == above and section.level == level
 
-  // Every other step names the arm that it hangs from, and is one level below it.
-  claim every step in result[..result.size - 1] {
-    any upper in result { hangs_from(step, upper) }
+  // Every other section names the arm that it hangs from, and is one level below it.
+  claim every section in result[..result.size - 1] {
+    any upper in result { hangs_from(section, upper) }
   }
 
-  var steps = List<Step>()
+  var sections = List<Section>()
   for at, hanger in arm.hangers {
-    invariant steps.map(step => step.arm)
+    invariant sections.map(section => section.arm)
       == arm.hangers[..at].flat_map(it => if it.part is :arm(lower) {
         rules.arms_in(lower)
       } else {
         []
       })
 
-    if hanger.part is :arm(lower) { steps.append(bottom_up(lower, arm.name, level + 1)) }
+    if hanger.part is :arm(lower) { sections.append(bottom_up(lower, arm.name, level + 1)) }
   }
 
-  steps.push(Step { arm, above, level })
-  steps
+  sections.push(Section { arm, above, level })
+  sections
 }
 
-spec fn hangs_from(step: Step, upper: Step) -> Bool {
-  step.above == upper.arm.name
-    and step.level == upper.level + 1
-    and any hanger in upper.arm.hangers { hanger.part is :arm(lower) and lower == step.arm }
+spec fn hangs_from(section: Section, upper: Section) -> Bool {
+  section.above == upper.arm.name
+    and section.level == upper.level + 1
+    and any hanger in upper.arm.hangers { hanger.part is :arm(lower) and lower == section.arm }
 }
 
 fn heading(plan: Plan, top: Arm) -> Text {
@@ -76,13 +76,13 @@ fn heading(plan: Plan, top: Arm) -> Text {
     """
 }
 
-fn instructions(number: Int, step: Step) -> Text {
-  proved require rules.hangs_level(step.arm)
+fn instructions(number: Int, section: Section) -> Text {
+  proved require rules.hangs_level(section.arm)
 
-  arm = step.arm
+  arm = section.arm
   rod = "{arm.rod.name} ({arm.rod.length} mm, {grams(arm.rod.weight)})"
-  table = unicode.format_table(marks(arm).map(mark => cells(mark, step.above)), [:left, :right])
-  "{number}. Arm {arm.name}, on level {step.level}: use rod {rod}\n{table}  {working(arm)}\n"
+  table = unicode.format_table(marks(arm).map(mark => cells(mark, section.above)), [:left, :right])
+  "{number}. Arm {arm.name}, on level {section.level}: use rod {rod}\n{table}  {working(arm)}\n"
 }
 
 fn marks(arm: Arm) -> List<Mark> {
@@ -186,12 +186,12 @@ fn Pull.term(self) -> Text {
 
 type StringRow { ends: Text, lengths: Lengths }
 
-fn stringing(top: Arm, steps: [Step], worked_out: Hanging?) -> Text {
+fn stringing(top: Arm, sections: [Section], worked_out: Hanging?) -> Text {
   hanging = worked_out
     else return "Cut the strings so that each level hangs clear below the one above it.\n"
 
-  var rows = steps.flat_map(step => step.arm.hangers.map(hanger => StringRow {
-    ends: "arm {step.arm.name} to {name_of(hanger.part)}",
+  var rows = sections.flat_map(section => section.arm.hangers.map(hanger => StringRow {
+    ends: "arm {section.arm.name} to {name_of(hanger.part)}",
     lengths: hanging.string_for(hanger.part.name()),
   }))
 
@@ -213,9 +213,9 @@ fn stringing(top: Arm, steps: [Step], worked_out: Hanging?) -> Text {
   text
 }
 
-fn leftovers(plan: Plan, steps: [Step]) -> Text {
+fn leftovers(plan: Plan, sections: [Section]) -> Text {
   var text = ""
-  used = Set.of(steps.map(step => step.arm.rod.name))
+  used = Set.of(sections.map(section => section.arm.rod.name))
   spare_rods = plan.rods.map(rod => rod.name).filter(name => not used.has(name))
   if not spare_rods.is_empty() { text.add("Rods left over: {spare_rods.join(", ")}\n") }
   if not plan.spare_pieces.is_empty() {
