@@ -4,7 +4,7 @@ part proofs/strings
 
 import ./entries { ChosenString }
 import ./levels { Thing, position_of }
-import ./measures { Length }
+import ./measures { Length, Millimeters }
 import ./plan { Plan, PlannedStrings }
 import ./settings { StringSettings }
 import ./string_rules {
@@ -16,8 +16,9 @@ import ./string_rules {
 pub data Hanging {
   things: List<Thing>,
   clearance: Length,
-  settings: StringSettings,
-  step: Length,  // This is the settings' step, or 1 while the lengths are still unrounded.
+  shortest: Length,
+  knot_allowance: Millimeters,
+  step: Length,  // The strings that weren't chosen are tied at multiples of this.
   chosen: List<Length?>,
   depths: List<Int>,
 }
@@ -26,7 +27,9 @@ spec fn Hanging.is_for(self, plan: Plan) -> Bool {
   levels.is_top_down(@things)
     and levels.are_as_planned(@things, plan)
     and @clearance == plan.limits.clearance
-    and plan.strings?.settings == @settings
+    and plan.strings is some(wanted)
+    and @shortest == wanted.settings.shortest
+    and @knot_allowance == wanted.settings.knot_allowance
 }
 
 // It keeps all the rules for the plan's strings, and nothing could hang higher within them, but for
@@ -155,7 +158,7 @@ fn move_to_marks(take unrounded: Hanging, plan: Plan, wanted: PlannedStrings) ->
     wanted.chosen,
     step,
   )
-  if hanging.is_clear() and hanging.is_within_drop() { return hanging }
+  if hanging.is_clear() and hanging.is_within(wanted.settings.max_drop) { return hanging }
 
   // A chosen string doesn't grow with those beside it, so rounding can close a gap between levels,
   // or spend drop that needn't be spent. The strings are tried all together first, since a later
@@ -177,13 +180,14 @@ fn Hanging.new(
   step: Length,
 ) -> Hanging {
   proved require levels.is_top_down(things)
-  claim result.things == things and result.clearance == clearance and result.settings == settings
-  claim result.step == step
+  claim result.things == things and result.clearance == clearance and result.step == step
+  claim result.shortest == settings.shortest and result.knot_allowance == settings.knot_allowance
   claim result.is_settled() and every length in result.chosen { length is none }
 
   depths = List.filled(things.size, 0)
   chosen = List<Length?>.filled(things.size, none)
-  var hanging = Hanging { things, clearance, settings, step, chosen, depths }
+  StringSettings { shortest, knot_allowance, .. } = settings
+  var hanging = Hanging { things, clearance, shortest, knot_allowance, step, chosen, depths }
   hanging.lower_to_clear()
   hanging
 }
@@ -194,7 +198,7 @@ fn Hanging.start_again(edit self) { @depths = List.filled(@things.size, 0) }
 // depths would keep it along with those that are tied already.
 fn Hanging.tie(edit self, at: Size, length: Length) -> Bool {
   proved require @is_settled()
-  require at < @chosen.size, @chosen[at] is none, length >= @settings.shortest
+  require at < @chosen.size, @chosen[at] is none, length >= @shortest
   claim @is_well_formed() and @chosen == (old @chosen).with_item_at(at, length)
   claim if result { @is_settled() } else { not @can_settle() }
 
@@ -213,7 +217,7 @@ fn Hanging.settle(edit self) -> Bool {
   // If the rules can be kept, each pass that moves anything brings one more thing to rest for good.
   // So things that still move after that are chasing each other down for ever.
   for pass in 0..@things.size + 1 {
-    // Each step is forced, so the first depths that keep the rules are the highest that do.
+    // Each move is forced, so the first depths that keep the rules are the highest that do.
     invariant @is_well_formed() and @is_highest()
     invariant if @can_settle() { @has_at_rest(pass) }
 
@@ -256,13 +260,13 @@ fn Hanging.lower_to_clear(edit self) {
   proved require @is_well_formed(), @is_highest()
   claim is_no_lower(old @depths, @depths) and @is_highest()
   claim levels_are_clear(@things, @depths, @clearance)
-  claim are_long_enough(@depths, @things, @chosen, @settings.shortest)
+  claim are_long_enough(@depths, @things, @chosen, @shortest)
   claim are_on_marks(@depths, @things, @chosen, @step)
 
   var lowest_point = 0, clear_depth = 0
   for at, thing in @things {
     invariant is_no_lower(old @depths, @depths) and @is_highest()
-    invariant are_long_enough(@depths, @things, @chosen[..at], @settings.shortest)
+    invariant are_long_enough(@depths, @things, @chosen[..at], @shortest)
     invariant are_on_marks(@depths, @things, @chosen[..at], @step)
     invariant every i in 0..at {
       bottom = @depths[i] + @things[i].height
@@ -285,7 +289,7 @@ fn Hanging.lower_to_clear(edit self) {
     }
 
     if at > 0 and thing.level > @things[at - 1].level { clear_depth = lowest_point + @clearance }
-    string_end = @support_depth(at) + (@chosen[at] else @settings.shortest)
+    string_end = @support_depth(at) + (@chosen[at] else @shortest)
     least = max(@depths[at], max(string_end, clear_depth))
     mark = @support_depth(at) + (@chosen[at] else 0)
     depth = mark + (least - mark).round_up(@step)
@@ -336,8 +340,8 @@ fn Hanging.is_clear(self) -> Bool {
   true
 }
 
-fn Hanging.is_within_drop(self) -> Bool {
-  if @settings.max_drop is some(max_drop) { @reach() <= max_drop } else { true }
+fn Hanging.is_within(self, max_drop: Length?) -> Bool {
+  if max_drop is some(drop) { @reach() <= drop } else { true }
 }
 
 // The depth of the rod or the ceiling that a thing hangs from.
@@ -359,9 +363,9 @@ pub data Lengths { tied: Int, cut: Int }
 
 pub fn Hanging.string_for(self, name: Str) -> Lengths {
   claim result.tied == tied_length(named(name, @things), @things, @depths)
-  claim result.cut - result.tied == 2 * @settings.knot_allowance
+  claim result.cut - result.tied == 2 * @knot_allowance
 
   at = position_of(@things, name)
   tied = @depths[at] - @support_depth(at)
-  Lengths { tied, cut: tied + 2 * @settings.knot_allowance }
+  Lengths { tied, cut: tied + 2 * @knot_allowance }
 }

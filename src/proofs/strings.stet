@@ -1,4 +1,4 @@
-// Why lowering things step by step finds the highest depths that keep the rules, if any do.
+// Why lowering things a little at a time finds the highest depths that keep the rules, if any do.
 part of strings
 
 // The rules for the strings that are tied so far, except that the one from the ceiling may be too
@@ -36,7 +36,7 @@ spec fn are_on_marks(depths: [Int], things: [Thing], chosen: [Length?], step: Le
 }
 
 spec fn Hanging.allows(self, depths: [Int]) -> Bool {
-  fit(depths, @things, @chosen, @settings.shortest, @clearance, @step)
+  fit(depths, @things, @chosen, @shortest, @clearance, @step)
 }
 
 spec fn Hanging.is_well_formed(self) -> Bool {
@@ -71,7 +71,7 @@ spec fn agreements(depths: [Int], other: [Int]) -> Int {
 spec fn Hanging.has_tied(self, strings: [ChosenString]) -> Bool {
   (every string in strings {
     at = named(string.name, @things)
-    at < @chosen.size and @chosen[at] == string.length and string.length >= @settings.shortest
+    at < @chosen.size and @chosen[at] == string.length and string.length >= @shortest
   })
     and every at, length in @chosen {
       length is none or any string in strings { named(string.name, @things) == at }
@@ -142,7 +142,7 @@ proof fn one_more_rests(
   require is_no_lower(before, let_down), is_no_lower(let_down, now.depths)
   require are_short_enough(let_down, things, now.chosen)
   require levels_are_clear(things, now.depths, now.clearance)
-  require are_long_enough(now.depths, things, now.chosen, now.settings.shortest)
+  require are_long_enough(now.depths, things, now.chosen, now.shortest)
   require are_on_marks(now.depths, things, now.chosen, now.step)
   require now.allows(other), is_no_lower(now.depths, other), agreements(before, other) >= count
 
@@ -157,7 +157,7 @@ proof fn one_more_rests(
       .map(at => if before[at] < other[at] { other[at] - rise } else { other[at] })
     prove is_no_lower(now.depths, raised)
     prove levels_are_clear(things, raised, now.clearance)
-    prove are_long_enough(raised, things, now.chosen, now.settings.shortest)
+    prove are_long_enough(raised, things, now.chosen, now.shortest)
     prove are_short_enough(raised, things, now.chosen)
     are_steps_apart(now.depths, other, things, now.chosen, now.step, nearest)
     prove every at, length in now.chosen {
