@@ -90,13 +90,23 @@ pub spec fn stays_within(drop: Int, things: [Thing], depths: [Int]) -> Bool {
   depths.size == things.size and every at, thing in things { depths[at] + thing.height <= drop }
 }
 
-// No lengths on the marks would keep the chosen strings, and this is the first to clash at `step`.
-// That's the plan's own step if they could all be kept unrounded, and otherwise it's 1.
-pub spec fn is_to_blame(name: Str, step: Length, things: [Thing], plan: Plan) -> Bool {
+// No lengths would keep the chosen strings, on the marks or off them, and this is the first to
+// clash when nothing is rounded.
+pub spec fn clashes_unrounded(name: Str, things: [Thing], plan: Plan) -> Bool {
   plan.strings is some(wanted)
+    and not can_be_kept(wanted.chosen, things, 1, plan)
     and not can_be_kept(wanted.chosen, things, wanted.settings.step, plan)
+    and is_first_to_clash(name, things, 1, plan)
+}
+
+// The chosen strings could all be kept unrounded, but not at the plan's step, where this is the
+// first to clash.
+pub spec fn clashes_only_on_marks(name: Str, step: Length, things: [Thing], plan: Plan) -> Bool {
+  plan.strings is some(wanted)
+    and step == wanted.settings.step
+    and can_be_kept(wanted.chosen, things, 1, plan)
+    and not can_be_kept(wanted.chosen, things, step, plan)
     and is_first_to_clash(name, things, step, plan)
-    and step == if can_be_kept(wanted.chosen, things, 1, plan) { wanted.settings.step } else { 1 }
 }
 
 // Each string that was chosen before this one can be kept with those before it, but this one can't.

@@ -46,13 +46,15 @@ pub spec fn Hanging.is_right_for(self, plan: Plan) -> Bool {
     }
 }
 
-// The step is 1 if the chosen strings clash even unrounded.
-pub type NoStrings = not_clear(name: Text, step: Length) | too_low(reach: Int, max_drop: Int)
+pub type NoStrings =
+  | not_clear(name: Text)                         // The chosen strings clash even unrounded.
+  | not_clear_on_marks(name: Text, step: Length)  // They only clash because of the rounding.
+  | too_low(reach: Int, max_drop: Int)
 
 pub fn NoStrings.explain(self) -> Text {
   match self {
-    :not_clear(name, 1) => "the string that you chose for `{name}` can't hang clear"
-    :not_clear(name, step) => "the string that you chose for `{name}` can't hang clear "
+    :not_clear(name) => "the string that you chose for `{name}` can't hang clear"
+    :not_clear_on_marks(name, step) => "the string that you chose for `{name}` can't hang clear "
       + "with the other strings rounded to {step} mm"
     :too_low(reach, max_drop) =>
       "the mobile reaches {reach} mm below the ceiling, and the max drop is {max_drop} mm"
@@ -66,8 +68,12 @@ pub fn hang(plan: Plan) -> Hanging? {
     if result is some(hanging) { hanging.is_right_for(plan) } else { plan.strings is none }
   }
 
-  claim if fails NoStrings.not_clear(name, step) {
-    string_rules.is_to_blame(name, step, levels.top_down(plan), plan)
+  claim if fails NoStrings.not_clear(name) {
+    string_rules.clashes_unrounded(name, levels.top_down(plan), plan)
+  }
+
+  claim if fails NoStrings.not_clear_on_marks(name, step) {
+    string_rules.clashes_only_on_marks(name, step, levels.top_down(plan), plan)
   }
 
   claim if fails NoStrings.too_low(reach, max_drop) {
@@ -78,8 +84,16 @@ pub fn hang(plan: Plan) -> Hanging? {
   }
 
   wanted = try plan.strings
-  var hanging = tie_in_turn(plan, wanted, step: 1)
-  if wanted.settings.step > 1 { hanging = move_to_marks(hanging, plan, wanted) }
+  var hanging = match tie_in_turn(plan, wanted, step: 1) {
+    :tied(unrounded) => unrounded
+    :clash(name) => fail NoStrings.not_clear(name)
+  }
+
+  step = wanted.settings.step
+  if step > 1 {
+    hanging = move_to_marks(hanging, plan, wanted)
+      else fail NoStrings.not_clear_on_marks(first_clash_on_marks(plan, wanted), step)
+  }
 
   reach = hanging.reach()
   if wanted.settings.max_drop is some(max_drop) and reach > max_drop {
@@ -89,22 +103,20 @@ pub fn hang(plan: Plan) -> Hanging? {
   hanging
 }
 
-// Hangs everything as high as it can go at this step, or fails at the first string that clashes.
-fn tie_in_turn(plan: Plan, wanted: PlannedStrings, step: Length) -> Hanging {
+type Tying = tied(Hanging) | clash(name: Text)
+
+// Hangs everything as high as it can go at this step, or stops at the first string that clashes.
+fn tie_in_turn(plan: Plan, wanted: PlannedStrings, step: Length) -> Tying {
   proved require plan.strings == wanted
-  claim if succeeds {
-    result.things == levels.top_down(plan)
-      and result.is_for(plan)
-      and result.is_well_formed()
-      and result.has_tied(wanted.chosen)
-      and are_highest(result.things, result.depths, step, plan)
+  claim if result is :tied(tied) {
+    tied.things == levels.top_down(plan)
+      and tied.is_for(plan)
+      and tied.is_well_formed()
+      and tied.has_tied(wanted.chosen)
+      and are_highest(tied.things, tied.depths, step, plan)
   }
 
-  claim if fails NoStrings(reason) {
-    reason is :not_clear(name, blamed)
-      and blamed == step
-      and is_first_to_clash(name, levels.top_down(plan), step, plan)
-  }
+  claim if result is :clash(name) { is_first_to_clash(name, levels.top_down(plan), step, plan) }
 
   var hanging = Hanging(levels.top_down(plan), plan.limits.clearance, wanted.settings, step)
   spec things = hanging.things
@@ -118,15 +130,18 @@ fn tie_in_turn(plan: Plan, wanted: PlannedStrings, step: Length) -> Hanging {
     if not hanging.tie(at, string.length) {
       proof allows_all_that_the_rules_do(hanging, wanted.chosen[..count + 1], plan)
       prove not can_be_kept(wanted.chosen[..count + 1], things, step, plan)
-      fail NoStrings.not_clear(string.name, step)
+      return :clash(string.name)
     }
   }
 
   proof allows_all_that_the_rules_do(hanging, wanted.chosen, plan)
-  hanging
+  :tied(hanging)
 }
 
-fn move_to_marks(take unrounded: Hanging, plan: Plan, wanted: PlannedStrings) -> Hanging {
+// Rounds the lengths up to the plan's step if that's safe. A chosen string doesn't grow with those
+// beside it, so rounding can close a gap between levels, or spend drop that needn't be spent.
+// Returns none if no lengths on the marks would keep the chosen strings.
+fn move_to_marks(take unrounded: Hanging, plan: Plan, wanted: PlannedStrings) -> Hanging? {
   proved require plan.strings == wanted, unrounded.things == levels.top_down(plan)
   proved require unrounded.is_for(plan),
     unrounded.has_tied(wanted.chosen),
@@ -135,42 +150,65 @@ fn move_to_marks(take unrounded: Hanging, plan: Plan, wanted: PlannedStrings) ->
 
   spec things = (old unrounded).things
   spec step = wanted.settings.step
-  claim if succeeds {
-    result.things == things
-      and result.is_for(plan)
-      and result.is_well_formed()
-      and are_kept(things, result.depths, wanted.chosen, step, plan)
-      and string_rules.are_rounded_if_safe(things, result.depths, plan)
-      and (string_rules.keeps_max_drop(things, result.depths, plan)
-        or are_highest(things, result.depths, step, plan))
+  claim if result is some(moved) {
+    moved.things == things
+      and moved.is_for(plan)
+      and moved.is_well_formed()
+      and are_kept(things, moved.depths, wanted.chosen, step, plan)
+      and string_rules.are_rounded_if_safe(things, moved.depths, plan)
+      and (string_rules.keeps_max_drop(things, moved.depths, plan)
+        or are_highest(things, moved.depths, step, plan))
   }
 
-  claim if fails NoStrings(reason) {
-    reason is :not_clear(name, blamed) and string_rules.is_to_blame(name, blamed, things, plan)
-  }
+  claim if result is none { not can_be_kept(wanted.chosen, things, step, plan) }
 
-  var hanging = Hanging { ..unrounded, step: wanted.settings.step }
-  hanging.round_up()
+  var rounded = Hanging { ..unrounded, step: wanted.settings.step }
+  rounded.round_up()
   prove string_rules.are_rounded_up(
     things,
-    hanging.depths,
+    rounded.depths,
     (old unrounded).depths,
     wanted.chosen,
     step,
   )
-  if hanging.is_clear() and hanging.is_within(wanted.settings.max_drop) { return hanging }
+  if rounded.is_clear() and rounded.is_within(wanted.settings.max_drop) { return rounded }
+  hang_again(rounded, plan, wanted)
+}
 
-  // A chosen string doesn't grow with those beside it, so rounding can close a gap between levels,
-  // or spend drop that needn't be spent. The strings are tried all together first, since a later
-  // one can move the marks so that an earlier one hangs clear.
-  hanging.start_again()
-  proof allows_all_that_the_rules_do(hanging, wanted.chosen, plan)
-  if hanging.settle() {
-    proof keeps_the_rules(hanging, wanted.chosen, plan)
-    return hanging
+// Hangs everything as high as it can go on the marks. The chosen strings are tried all together,
+// and not in turn, since a later one can move the marks so that an earlier one hangs clear.
+fn hang_again(take hanging: Hanging, plan: Plan, wanted: PlannedStrings) -> Hanging? {
+  proved require plan.strings == wanted
+  proved require hanging.is_for(plan), hanging.has_tied(wanted.chosen), hanging.is_well_formed()
+
+  spec things = (old hanging).things
+  spec step = (old hanging).step
+  claim if result is some(highest) {
+    highest.things == things
+      and highest.is_for(plan)
+      and highest.is_well_formed()
+      and are_highest(things, highest.depths, step, plan)
   }
 
-  tie_in_turn(plan, wanted, hanging.step)  // This finds the string to name in the refusal.
+  claim if result is none { not can_be_kept(wanted.chosen, things, step, plan) }
+
+  hanging.start_again()
+  proof allows_all_that_the_rules_do(hanging, wanted.chosen, plan)
+  if not hanging.settle() { return none }
+  proof keeps_the_rules(hanging, wanted.chosen, plan)
+  hanging
+}
+
+// Finds the string to name, once it's known that they can't all be kept on the marks.
+fn first_clash_on_marks(plan: Plan, wanted: PlannedStrings) -> Text {
+  proved require plan.strings == wanted
+  proved require not can_be_kept(wanted.chosen, levels.top_down(plan), wanted.settings.step, plan)
+  claim is_first_to_clash(result, levels.top_down(plan), wanted.settings.step, plan)
+
+  tying = tie_in_turn(plan, wanted, wanted.settings.step)
+  prove tying is :clash(_)  // So the panic below can't happen.
+  :clash(name) = tying else panic("some string has to be the first to clash")
+  name
 }
 
 fn Hanging.new(
