@@ -84,7 +84,8 @@ pub fn hang(plan: Plan) -> Hanging? {
   }
 
   wanted = try plan.strings
-  var hanging = match tie_in_turn(plan, wanted, step: 1) {
+  things = levels.top_down(plan)
+  var hanging = match tie_in_turn(things, plan, wanted, step: 1) {
     :tied(unrounded) => unrounded
     :clash(name) => fail NoStrings.not_clear(name)
   }
@@ -92,7 +93,7 @@ pub fn hang(plan: Plan) -> Hanging? {
   step = wanted.settings.step
   if step > 1 {
     hanging = move_to_marks(hanging, plan, wanted)
-      else fail NoStrings.not_clear_on_marks(first_clash_on_marks(plan, wanted), step)
+      else fail NoStrings.not_clear_on_marks(first_clash_on_marks(things, plan, wanted), step)
   }
 
   reach = hanging.reach()
@@ -106,20 +107,21 @@ pub fn hang(plan: Plan) -> Hanging? {
 type Tying = tied(Hanging) | clash(name: Text)
 
 // Hangs everything as high as it can go at this step, or stops at the first string that clashes.
-fn tie_in_turn(plan: Plan, wanted: PlannedStrings, step: Length) -> Tying {
-  proved require plan.strings == wanted
+fn tie_in_turn(things: [Thing], plan: Plan, wanted: PlannedStrings, step: Length) -> Tying {
+  proved require plan.strings == wanted,
+    levels.is_top_down(things),
+    levels.are_as_planned(things, plan)
   claim if result is :tied(tied) {
-    tied.things == levels.top_down(plan)
+    tied.things == things
       and tied.is_for(plan)
       and tied.is_well_formed()
       and tied.has_tied(wanted.chosen)
       and are_highest(tied.things, tied.depths, step, plan)
   }
 
-  claim if result is :clash(name) { is_first_to_clash(name, levels.top_down(plan), step, plan) }
+  claim if result is :clash(name) { is_first_to_clash(name, things, step, plan) }
 
-  var hanging = Hanging(levels.top_down(plan), plan.limits.clearance, wanted.settings, step)
-  spec things = hanging.things
+  var hanging = Hanging(things, plan.limits.clearance, wanted.settings, step)
   for count, string in wanted.chosen {
     // So far it's the answer for a plan whose `string` lines end here.
     invariant hanging.is_settled() and hanging.has_tied(wanted.chosen[..count])
@@ -142,7 +144,7 @@ fn tie_in_turn(plan: Plan, wanted: PlannedStrings, step: Length) -> Tying {
 // beside it, so rounding can close a gap between levels, or spend drop that needn't be spent.
 // Returns none if no lengths on the marks would keep the chosen strings.
 fn move_to_marks(take unrounded: Hanging, plan: Plan, wanted: PlannedStrings) -> Hanging? {
-  proved require plan.strings == wanted, unrounded.things == levels.top_down(plan)
+  proved require plan.strings == wanted
   proved require unrounded.is_for(plan),
     unrounded.has_tied(wanted.chosen),
     unrounded.is_well_formed()
@@ -200,12 +202,14 @@ fn hang_again(take hanging: Hanging, plan: Plan, wanted: PlannedStrings) -> Hang
 }
 
 // Finds the string to name, once it's known that they can't all be kept on the marks.
-fn first_clash_on_marks(plan: Plan, wanted: PlannedStrings) -> Text {
-  proved require plan.strings == wanted
-  proved require not can_be_kept(wanted.chosen, levels.top_down(plan), wanted.settings.step, plan)
-  claim is_first_to_clash(result, levels.top_down(plan), wanted.settings.step, plan)
+fn first_clash_on_marks(things: [Thing], plan: Plan, wanted: PlannedStrings) -> Text {
+  proved require plan.strings == wanted,
+    levels.is_top_down(things),
+    levels.are_as_planned(things, plan)
+  proved require not can_be_kept(wanted.chosen, things, wanted.settings.step, plan)
+  claim is_first_to_clash(result, things, wanted.settings.step, plan)
 
-  tying = tie_in_turn(plan, wanted, wanted.settings.step)
+  tying = tie_in_turn(things, plan, wanted, wanted.settings.step)
   prove tying is :clash(_)  // So the panic below can't happen.
   :clash(name) = tying else panic("some string has to be the first to clash")
   name
