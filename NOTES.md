@@ -26,7 +26,7 @@ compared with those that I'd get by choosing every rod with `on`.
 ## Other rules
 
 ### Rods and holes
-- A thing's level is the number of rods above it, so a lower rod may turn underneath a higher piece.
+- A lower rod may turn underneath a higher piece, since they're on different levels.
 - Strings and the wood that's drilled out weigh nothing, and rods and counterweights have no height.
 - The balance point is a hole like any other, so nothing hangs directly under it.
 - An arm can hold a single thing, which the rod's own weight then balances.
@@ -44,7 +44,6 @@ compared with those that I'd get by choosing every rod with `on`.
 - The same plan always gets the same list.
 
 ### Strings
-- Strings never change the rods, holes or counterweights.
 - The ceiling isn't a level, so the top arm's string may be shorter than the clearance.
 - The strings' rows follow the list's order of arms, each from left to right, with the ceiling's last.
 

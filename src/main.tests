@@ -136,6 +136,27 @@ test "the example plan can be made" with scenarios {
   })
 }
 
+const readme: [u8] = embed "../README.md"
+
+// The indented block of README.md that follows these words, without its indent.
+fn shown_after(words: Str) -> Text {
+  (_, some(rest)) = readme.utf8_lossy().cut_text(words) else panic("README.md has these words")
+  var block = ""
+  for line in rest.lines() {
+    if not line.is_empty() and not line.starts_with("    ") { break }
+    block.add("{line.trim_prefix("    ")}\n")
+  }
+
+  "{block.trim()}\n"
+}
+
+test "the plan in README.md gets the list that's shown there" with scenarios {
+  stdout = shown_after("which prints this list:")
+  with_tool(() => {
+    expect run_command("", input: shown_after("plan.txt:")) == CommandResult { stdout }
+  })
+}
+
 test "a reader that goes away ends the tool with 141" with scenarios {
   with_plan_file(() => {
     process = start_command("plan.txt")
