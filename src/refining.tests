@@ -20,11 +20,10 @@ fn crowded_plan(seed: Int) -> Plan {
 // Returns none if the plan is refused. Fitting and swapping each get this many steps.
 fn counterweights_within(steps_left: Int, wanted: Plan) -> Int? {
   var done = try with_steps(steps_left, wanted, try_to_fit)
-  with_steps(
-    steps_left,
-    wanted,
-    (edit shop) => swap_rods(edit shop, edit done),
-  ) catch OutOfEffort {} {}
+  with_steps(steps_left, wanted, (edit shop) => {
+    swap_rods(edit shop, edit done) catch OutOfEffort {} {}
+  })
+
   counterweights(done)
 }
 

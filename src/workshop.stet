@@ -156,15 +156,12 @@ pub fn Workshop.drill(edit self, job: Job, rod: Size, style: Style) -> Drilled? 
   if not @known.has(key) and not @too_hard.has(key) {
     steps = budget.steps_for_a_rod(@whole_budget, @effort.steps_left)
     @effort.lend(steps, (edit allowance) => {
-      @known[key] = drilling.drill(
-        job.row,
-        @plan.rods[rod],
-        style,
-        edit allowance,
-      ) catch OutOfEffort {} {
+      found = drilling.drill(job.row, @plan.rods[rod], style, edit allowance) catch OutOfEffort {} {
         @too_hard[key] = steps
         return
       }
+
+      @known[key] = found
     })
   }
 
